@@ -1,0 +1,31 @@
+# Notes
+
+## Open questions about the spec
+
+- **Is a lane that finishes at the very moment of its next turn overloaded?** Here it is, since that
+  isn't "before", and it has nothing to spare.
+- **Which delay is meant?** Here it's the age of the reading behind a write of the output: from the
+  start of the routine that read the sensor to the end of the one that wrote the output. A reading
+  that's used for several writes counts until the last of them. The time that a change in the world
+  waits to be read, and the time that an output is held, aren't counted.
+- **Can the engineer change the routines themselves?** Here they can't. The controller is built in,
+  and only the lanes and the order change.
+
+## Rules that must always hold
+
+1. A routine sees only values that were written before it started, and of those, the newest.
+2. A reported delay is the longest in the whole repeating pattern, in whole microseconds. No output
+   ever uses an older reading, and some output uses one that old.
+3. A lane that can't finish before its next turn is always marked as overloaded, and a lane that can
+   never is.
+4. Every backward pair is pointed out, and each really costs its value one whole cycle.
+5. Moving a routine never loses one, doubles one or disturbs the order of the others.
+6. A saved file opens to the order that was saved, and its delays and loads are that order's.
+
+## Other rules
+
+- All lanes begin a turn together at time 0. A faster lane interrupts at once, and at no cost.
+- A routine always takes the same time. It reads as it starts and writes in its last microsecond, so
+  the routine that starts next sees the value.
+- The controller has been running for a long time, so there are no start-up effects.
+- An empty lane is never overloaded.
