@@ -1,0 +1,65 @@
+// Which lane each routine is in, and in what order each lane runs its routines.
+import ./controller { Lane, Routine }
+
+pub type Order { lanes: [List<Routine>; 3] }
+  claim every routine in Routine.all { times_placed(@lanes, routine) == 1 }
+
+spec fn times_placed(lanes: [List<Routine>; 3], routine: Routine) -> Int {
+  lanes[0].count_of(routine) + lanes[1].count_of(routine) + lanes[2].count_of(routine)
+}
+
+// The order that a new file begins with. Its 10 ms lane has one backward pair to find.
+pub fn Order.initial() -> Order {
+  Order {
+    lanes: [
+      [:crank_decode, :knock_detect, :spark_timing, :injector_drive],
+      [:pedal_filter, :throttle_drive, :torque_demand, :air_model, :fuel_dose],
+      [:lambda_control, :heat_model, :fan_control],
+    ],
+  }
+}
+
+pub fn Order.routines(self, lane: Lane) -> [Routine] { @lanes[Int(lane)] }
+
+pub data Place { lane: Lane, position: Size }
+
+pub fn Order.place(self, routine: Routine) -> Place {
+  claim @routines(result.lane).get(result.position) == some(routine)
+
+  for lane in Lane.all {
+    if @routines(lane).find(routine) is some(position) { return Place { lane, position } }
+  }
+
+  panic("every routine is in a lane")
+}
+
+// A position past the end of the lane puts the routine last.
+pub fn Order.move(edit self, routine: Routine, to: Place) {
+  claim @routines(to.lane)[min(to.position, @routines(to.lane).size - 1)] == routine
+  claim every lane: Lane {
+    without(@routines(lane), routine) == without((old self).routines(lane), routine)
+  }
+
+  from = @place(routine)
+  proof removal_keeps_others(@routines(from.lane), from.position)
+  @lanes[Int(from.lane)].remove(from.position)
+
+  edit target = @lanes[Int(to.lane)]
+  position = min(to.position, target.size)
+  spec shorter = target
+  target.insert(position, routine)
+  prove shorter == target[..position] + target[position + 1..]
+  proof removal_keeps_others(target, position)
+}
+
+spec fn without(routines: [Routine], left_out: Routine) -> [Routine] {
+  routines.filter(routine => routine != left_out)
+}
+
+proof fn removal_keeps_others(routines: [Routine], at: Int) {
+  require 0 <= at < routines.size
+  claim without(routines[..at] + routines[at + 1..], routines[at])
+    == without(routines, routines[at])
+
+  prove routines == routines[..at] + [routines[at]] + routines[at + 1..]
+}
