@@ -1,0 +1,51 @@
+// A slow, plain model of the processor, written from the spec. It steps through every microsecond,
+// and calls nothing of the schedule's.
+import ./controller { Lane, Routine }
+import ./order { Order }
+
+pub data Execution { routine: Routine, start: Int, end: Int }
+
+pub data Recording {
+  // The runs that were completed, in the order that they ended.
+  executions: List<Execution> = [],
+  // The lanes that were still working when a turn fell due, or had only just then finished.
+  late_lanes: List<Lane> = [],
+}
+
+type Progress {
+  due: Int = 0,
+  finished: Int = 0,
+  start: Int = 0,
+  spent: Int = 0,
+  last_end: Int = -1,
+}
+
+pub fn record(order: Order, length: Int) -> Recording {
+  var recording = Recording {}, progress = [Progress {}; 3]
+  for now in 0..=length {
+    var is_taken = false
+    for lane in [Lane.fast, Lane.medium, Lane.slow] {
+      edit state = progress[Int(lane)]
+      routines = order.routines(lane)
+      if now % lane.period == 0 {
+        if state.finished < state.due or state.last_end == now {
+          recording.late_lanes.push_unique(lane)
+        }
+
+        state.due += routines.size
+      }
+
+      if is_taken or state.finished == state.due { continue }
+      is_taken = true
+      routine = routines[state.finished % routines.size]
+      if state.spent == 0 { state.start = now }
+      state.spent += 1
+      if state.spent == routine.cost {
+        recording.executions.push(Execution { routine, start: state.start, end: now + 1 })
+        state = Progress { due: state.due, finished: state.finished + 1, last_end: now + 1 }
+      }
+    }
+  }
+
+  recording
+}

@@ -1,0 +1,136 @@
+// Plays out an order: when each routine runs, and whether each lane finishes in time.
+//
+// Each period divides the slower ones, so a lane meets the same interruptions in every turn, and
+// playing out its first turn gives them all.
+import ./controller { Lane, Routine }
+import ./order { Order }
+
+// A share of the processor's time. With the lanes' periods, three places are always exact.
+pub type Percent = Decimal(3)
+
+fn total_cost(routines: [Routine]) -> Size { routines.sum(routine => routine.cost) }
+
+// How long one turn of the lane would take if nothing interrupted it.
+pub fn work(order: Order, lane: Lane) -> Size { total_cost(order.routines(lane)) }
+
+pub fn load(order: Order, lane: Lane) -> Percent {
+  claim result.units * lane.period == work(order, lane) * 100_000
+
+  Percent.units(work(order, lane) * (100_000 / lane.period))
+}
+
+// The work that faster lanes bring in the first `elapsed` microseconds of one of this lane's turns.
+fn interruptions(order: Order, lane: Lane, elapsed: Size) -> Size {
+  var total = 0
+  for faster in Lane.all {
+    if faster.period < lane.period {
+      total += work(order, faster) * elapsed.ceil_div(faster.period)
+    }
+  }
+
+  total
+}
+
+// Whether that much time is enough for `needed` microseconds of the lane's own work, and for every
+// turn that a faster lane begins meanwhile.
+spec fn is_enough(order: Order, lane: Lane, needed: Int, elapsed: Int) -> Bool {
+  fast = work(order, :fast) * ((elapsed + 999) / 1_000)
+  medium = work(order, :medium) * ((elapsed + 9_999) / 10_000)
+  match lane {
+    :fast => needed <= elapsed
+    :medium => needed + fast <= elapsed
+    :slow => needed + fast + medium <= elapsed
+  }
+}
+
+spec fn is_just_enough(order: Order, lane: Lane, needed: Int, elapsed: Int) -> Bool {
+  is_enough(order, lane, needed, elapsed)
+    and every sooner in 0..elapsed { not is_enough(order, lane, needed, sooner) }
+}
+
+// How far into its turn a lane is when it has done `needed` microseconds of its work. This is none
+// if it doesn't get there before its next turn.
+fn time_to_do(order: Order, lane: Lane, needed: Size) -> Size? {
+  claim if result is some(time) { time < lane.period and is_enough(order, lane, needed, time) }
+  claim every sooner in 0..(result else lane.period) { not is_enough(order, lane, needed, sooner) }
+
+  // Each interruption puts the end off, which may let another in.
+  var elapsed: Size = needed
+  while elapsed < lane.period {
+    invariant every sooner in 0..elapsed { not is_enough(order, lane, needed, sooner) }
+
+    end = needed + interruptions(order, lane, elapsed)
+    if end <= elapsed { return elapsed }
+    elapsed = end
+  }
+
+  none
+}
+
+// How far into each turn the lane is done, or none if it's overloaded.
+pub fn finish_time(order: Order, lane: Lane) -> Size? { time_to_do(order, lane, work(order, lane)) }
+
+pub fn is_overloaded(order: Order, lane: Lane) -> Bool {
+  claim result
+    == every elapsed in 0..lane.period { not is_enough(order, lane, work(order, lane), elapsed) }
+
+  // The same from the engineer's side: a lane with work to do is marked just when it and the faster
+  // lanes ask for all of the processor, or more.
+  claim result == (work(order, lane) > 0 and asked_per_pattern(order, lane) >= 100_000)
+
+  finish_time(order, lane) is none
+}
+
+spec fn asked_per_pattern(order: Order, lane: Lane) -> Int {
+  match lane {
+    :fast => 100 * work(order, :fast)
+    :medium => 100 * work(order, :fast) + 10 * work(order, :medium)
+    :slow => 100 * work(order, :fast) + 10 * work(order, :medium) + work(order, :slow)
+  }
+}
+
+// When a routine starts and ends, counted from the beginning of each of its lane's turns. It may be
+// interrupted in between.
+pub data Timing { lane: Lane, start: Int, end: Int } where 0 <= start < end < lane.period
+
+// This is none in an overloaded lane, which has no repeating schedule.
+pub fn timing(order: Order, routine: Routine) -> Timing? {
+  spec at = order.place(routine)
+  spec due_first = total_cost(order.routines(at.lane)[..at.position])
+  claim (result is none) == is_overloaded(order, at.lane)
+  claim if result is some(times) {
+    times.lane == at.lane
+      and is_just_enough(order, at.lane, due_first + 1, times.start + 1)
+      and is_just_enough(order, at.lane, due_first + routine.cost, times.end)
+  }
+
+  place = order.place(routine)
+  if is_overloaded(order, place.lane) { return none }
+
+  ahead = total_cost(order.routines(place.lane)[..place.position])
+
+  // It starts with its first microsecond of work, which may be well after the routine ahead ends.
+  started = time_to_do(order, place.lane, ahead + 1) else panic("its lane finishes")
+  end = time_to_do(order, place.lane, ahead + routine.cost) else panic("its lane finishes")
+  Timing { lane: place.lane, start: started - 1, end }
+}
+
+// A lane runs its routines one at a time, in the order that the engineer gave.
+pub proof fn lanes_keep_their_order(order: Order, first: Routine, second: Routine) {
+  require order.place(first).lane == order.place(second).lane
+  require order.place(first).position < order.place(second).position
+  claim if timing(order, first) is some(earlier) and timing(order, second) is some(later) {
+    earlier.end <= later.start
+  }
+
+  lane = order.place(first).lane
+  routines = order.routines(lane)
+  from = order.place(first).position
+  to = order.place(second).position
+  prove routines[..to] == routines[..from] + [first] + routines[from + 1..to]
+  prove total_cost(routines[..from]) + first.cost <= total_cost(routines[..to])
+  if timing(order, second) is some(later) {
+    prove is_enough(order, lane, total_cost(routines[..to]), later.start)
+    prove is_enough(order, lane, total_cost(routines[..from]) + first.cost, later.start)
+  }
+}
