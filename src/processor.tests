@@ -49,3 +49,20 @@ pub fn record(order: Order, length: Int) -> Recording {
 
   recording
 }
+
+// Passes the time of each reading along a route, as its routines start and end. Returns the age of
+// the reading at each write of the output that has one.
+pub fn Recording.ages(self, route: [Routine]) -> List<Int> {
+  // For each routine of the route, when each of its values was written, and when it was sensed.
+  var written = List.filled(route.size, List<(Int, Int)>())
+  for run in @executions {
+    step = route.find(run.routine) else continue
+    if step == 0 {
+      written[0].push((run.end, run.start))
+    } else if written[step - 1].last_where(value => value.0 <= run.start) is some((_, sensed)) {
+      written[step].push((run.end, sensed))
+    }
+  }
+
+  written[route.size - 1].map(((end, sensed)) => end - sensed)
+}
