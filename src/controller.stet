@@ -36,6 +36,15 @@ pub table Value | role: Role | title: Str {
   fan           | :output    | "Fan"
 }
 
+// How a sentence refers to the value.
+pub fn Value.phrase(self) -> Text {
+  match @role {
+    :sensor => "the {@title} sensor"
+    :internal => @title
+    :output => "the {@title} output"
+  }
+}
+
 // `cost` is how long the routine runs if nothing interrupts it.
 pub table Routine | title: Str       | cost: Int | writes: Value  | reads: List<Value> {
   crank_decode    | "Crank decode"   | 115       | :engine_speed  | [:crank]

@@ -1,0 +1,21 @@
+// The colors and number formats that the panels share.
+import extra/tui { Color, Style }
+import ./controller { Lane }
+import ./schedule { Percent }
+
+pub const plain = Style {}
+pub const strong = Style { bold: true }
+pub const faint = Style { dim: true }
+pub const alarm = Style { color: :red, bold: true }
+
+table lane_color(lane: Lane) -> Color {
+  :fast   => :cyan
+  :medium => :green
+  :slow   => :magenta
+}
+
+pub fn lane_style(lane: Lane) -> Style { Style { color: lane_color(lane) } }
+
+pub fn micros(time: Int) -> Text { "{time.with_commas()} µs" }
+
+pub fn percent(share: Percent) -> Text { "{share.text().without_trailing_zeros()}%" }
