@@ -1,19 +1,34 @@
 // The state of the interface, and what the engineer can do to it. It knows nothing of the screen.
-import ./controller { Lane, Routine }
+import ./controller { Lane, Route, Routine, routes }
 import ./order { Order, Place }
 
 pub type Direction = up | down | left | right
 
+pub type RouteIndex = Int where 0 <= it < routes.size
+
 pub data App {
   order: Order,
+  // Each delay is shown with its change from this order.
+  baseline: Order,
   selected: Routine = :throttle_drive,
   // While the selected routine is held, the arrows move it, and not the selection.
   is_holding: Bool = false,
+  // The route that's being traced. At first it's the one with the initial backward pair.
+  route_index: RouteIndex = 3,
   // The order before each move, oldest first, with the routine that was moved.
   history: List<(Order, Routine)> = [],
 }
 
-pub fn App.new(order: Order) -> App { App { order } }
+pub fn App.new(order: Order) -> App { App { order, baseline: order } }
+
+pub fn App.route(self) -> read Route { routes[@route_index] }
+
+pub fn App.choose_route(edit self, index: RouteIndex) { @route_index = index }
+
+// Goes round from the last route to the first, or back.
+pub fn App.step_route(edit self, steps: Int) {
+  @choose_route((@route_index + steps).floor_mod(routes.size))
+}
 
 pub fn App.go(edit self, direction: Direction) {
   if @is_holding { @move_selected(direction) } else { @select_next(direction) }

@@ -8,6 +8,8 @@ pub const strong = Style { bold: true }
 pub const faint = Style { dim: true }
 pub const alarm = Style { color: :red, bold: true }
 
+pub const no_delay = "This route passes through an overloaded lane, so it has no reliable delay."
+
 table lane_color(lane: Lane) -> Color {
   :fast   => :cyan
   :medium => :green

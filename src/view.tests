@@ -4,6 +4,7 @@ import ./controller
 import ./order { Order }
 import ./samples { Move, order_after, order_with }
 import ./schedule
+import ./tracing
 
 const up = "\x1b[A"
 const down = "\x1b[B"
@@ -80,7 +81,7 @@ test "u takes back one move at a time, and a move that went nowhere doesn't coun
 }
 
 test "a long lane scrolls to the selection" {
-  var sitting = Sitting(order_with([], []), (80, 12))
+  var sitting = Sitting(order_with([], []), (80, 24))
   expect sitting.press(down.repeat(9)).contains("↑│")
   expect sitting.selection().contains("Fan control")
 }
@@ -98,6 +99,53 @@ test "each overloaded lane of any order is marked in its own panel" (moves: List
   for lane in controller.Lane.all {
     expect gauges[Int(lane)].contains("OVERLOADED")
       == schedule.is_overloaded(sitting.state.order, lane)
+  }
+}
+
+// The part of the screen's line that follows a route's title in the list, with single spaces.
+fn figures_for(screen: Str, title: Str) -> Text {
+  line = screen.lines().first_where(each => each.contains(title) and each.starts_with("│"))
+  (_, some(rest)) = (line else panic("it isn't listed")).cut_text(title) else panic("it was found")
+  rest.cut_text("│").0.words().list().join(" ")
+}
+
+test "a move shows each delay with its change" {
+  var sitting = Sitting()
+  expect figures_for(sitting.press(""), "Pedal → Throttle") == "10,445"
+
+  screen = sitting.press(" " + down)
+  expect figures_for(screen, "Pedal → Throttle") == "1,365 -9,080"
+  expect figures_for(screen, "Crank → Spark") == "410"
+
+  // With the pedal filter last in the lane, its value is a cycle late, where the torque target was.
+  expect figures_for(sitting.press(" " + up + up + " " + down.repeat(4)), "Pedal → Throttle")
+    == "8,125 -2,320"
+  expect figures_for(sitting.press(right), "Pedal → Throttle").contains(" +")
+}
+
+test "the chosen route's delay is broken down into waits and runs" {
+  var sitting = Sitting()
+  screen = sitting.press("")
+  expect screen.contains("Pedal filter    10 ms           180")
+  expect screen.contains("Torque demand   10 ms    265    920")
+  expect screen.contains("Throttle drive  10 ms  8,815    265")
+  expect screen.contains("The reading is 10,445 µs old.")
+}
+
+test "Tab, Shift-Tab and the digits choose a route" {
+  var sitting = Sitting()
+  expect sitting.press("\t").contains("Airflow → Injector at its slowest")
+  expect sitting.press("8\t").contains("Crank → Spark at its slowest")
+  expect sitting.press("\x1b[Z").contains("Coolant → Fan at its slowest")
+}
+
+test "any order's list shows each route's own delay, or that it has none" (moves: List<Move>) {
+  var sitting = Sitting(order_after(moves))
+  screen = sitting.press("")
+  for route in routes {
+    delay = tracing.delay(sitting.state.order, route)
+    expected = if delay is some(time) { time.with_commas() } else { "overloaded" }
+    expect figures_for(screen, route.title()) == expected
   }
 }
 

@@ -1,0 +1,68 @@
+// The longest delay of every route, and where the time goes on the one that's chosen.
+import extra/term_ui as ui
+import extra/tui { Run, Style }
+import ./app { App }
+import ./controller { Route, routes }
+import ./look { alarm, faint, lane_style, micros, plain, strong }
+import ./tracing
+
+pub fn show(state: App) {
+  ui.row(height: :fixed(routes.size + 2), () => {
+    ui.panel("Longest delay in µs, and its change", width: :fixed(41), () => {
+      for index, route in routes { delay_row(state, index, route) }
+    })
+
+    ui.panel("{state.route().title()} at its slowest", width: :fill, () => breakdown(state))
+  })
+}
+
+fn delay_row(state: App, index: Size, route: Route) {
+  title_style = if index == state.route_index {
+    Style { bold: true, underline: true }
+  } else {
+    plain
+  }
+
+  var runs: List<Run> = [
+    Run { text: "{index + 1} ", style: faint },
+    Run { text: route.title(), style: title_style },
+    Run { text: " ".repeat(20 - route.title().char_count()) },
+  ]
+
+  if tracing.delay(state.order, route) is some(delay) {
+    runs.push(Run { text: delay.with_commas().pad_start(8), style: strong })
+    if tracing.delay(state.baseline, route) is some(before) { runs.push(change(delay - before)) }
+  } else {
+    runs.push(Run { text: " overloaded", style: alarm })
+  }
+
+  ui.styled_text(runs, wraps: false)
+}
+
+fn change(difference: Int) -> Run {
+  if difference == 0 { return Run { text: "" } }
+  (sign, color) = if difference > 0 { ("+", tui.Color.red) } else { ("-", tui.Color.green) }
+  Run { text: "{sign}{difference.abs().with_commas()}".pad_start(9), style: Style { color } }
+}
+
+fn breakdown(state: App) {
+  route = state.route()
+  timings = tracing.chain(state.order, route) else return ui.text(look.no_delay, style: alarm)
+  journey = tracing.longest_journey(timings)
+
+  ui.label(" ".repeat(15) + columns("lane", "waits", "runs"), style: faint)
+  for step, routine in route.routines {
+    run = journey.runs[step]
+    wait = if step == 0 { "" } else { (run.start - journey.runs[step - 1].end).with_commas() }
+    lane = timings[step].lane
+    figures = columns(lane.title, wait, (run.end - run.start).with_commas())
+    ui.label(" {routine.title.pad_end(14)}{figures}", style: lane_style(lane))
+  }
+
+  ui.label("")
+  ui.label(" The reading is {micros(journey.age())} old.", style: strong)
+}
+
+fn columns(lane: Str, wait: Str, run: Str) -> Text {
+  lane.pad_start(7) + wait.pad_start(7) + run.pad_start(7)
+}
