@@ -2,8 +2,9 @@
 import extra/term_ui as ui
 import extra/tui { Run, Style }
 import ./app { App }
+import ./backward { Pair }
 import ./controller { Route, routes }
-import ./look { alarm, faint, lane_style, micros, plain, strong }
+import ./look { alarm, caution, faint, lane_style, micros, plain, strong }
 import ./tracing
 
 pub fn show(state: App) {
@@ -14,6 +15,8 @@ pub fn show(state: App) {
 
     ui.panel("{state.route().title()} at its slowest", width: :fill, () => breakdown(state))
   })
+
+  ui.column(height: :fixed(2), () => explain_backward_pair(state))
 }
 
 fn delay_row(state: App, index: Size, route: Route) {
@@ -23,10 +26,14 @@ fn delay_row(state: App, index: Size, route: Route) {
     plain
   }
 
+  has_backward_pair = backward.pairs(state.order).any(pair => pair.is_on(route))
   var runs: List<Run> = [
     Run { text: "{index + 1} ", style: faint },
     Run { text: route.title(), style: title_style },
-    Run { text: " ".repeat(20 - route.title().char_count()) },
+    Run {
+      text: (if has_backward_pair { "▼" } else { "" }).pad_start(20 - route.title().char_count()),
+      style: caution,
+    },
   ]
 
   if tracing.delay(state.order, route) is some(delay) {
@@ -56,7 +63,13 @@ fn breakdown(state: App) {
     wait = if step == 0 { "" } else { (run.start - journey.runs[step - 1].end).with_commas() }
     lane = timings[step].lane
     figures = columns(lane.title, wait, (run.end - run.start).with_commas())
-    ui.label(" {routine.title.pad_end(14)}{figures}", style: lane_style(lane))
+    is_late = step > 0 and backward.is_backward(state.order, Pair {
+      writer: route.routines[step - 1],
+      reader: routine,
+    })
+
+    (mark, style) = if is_late { ("▼", caution) } else { (" ", lane_style(lane)) }
+    ui.label("{mark}{routine.title.pad_end(14)}{figures}", style: style)
   }
 
   ui.label("")
@@ -65,4 +78,21 @@ fn breakdown(state: App) {
 
 fn columns(lane: Str, wait: Str, run: Str) -> Text {
   lane.pad_start(7) + wait.pad_start(7) + run.pad_start(7)
+}
+
+// There's room for one pair, so this prefers the selected routine's, and then the chosen route's.
+fn explain_backward_pair(state: App) {
+  pairs = backward.pairs(state.order)
+  if pairs.is_empty() { return ui.label(" No backward pairs.", style: faint) }
+
+  index = pairs.find_where(pair => pair.has(state.selected))
+    else pairs.find_where(pair => pair.is_on(state.route()))
+    else 0
+  Pair { writer, reader } = pairs[index]
+  cycle = micros(state.order.place(reader).lane.period)
+  ui.label(
+    " ▼ Backward pair {index + 1} of {pairs.size}: {reader.title} runs before {writer.title},",
+    style: caution,
+  )
+  ui.label("   so it gets the {writer.writes.title} a whole cycle of {cycle} late.")
 }

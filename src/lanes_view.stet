@@ -2,8 +2,9 @@
 import extra/term_ui as ui
 import extra/tui { Frame, Run, Style }
 import ./app { App }
+import ./backward
 import ./controller { Lane, Routine }
-import ./look { alarm, faint, lane_style, micros, percent, plain, strong }
+import ./look { alarm, caution, faint, lane_style, micros, percent, plain, strong }
 import ./order { Order }
 import ./schedule
 
@@ -69,8 +70,21 @@ fn draw_routine(edit frame: Frame, row: Int, state: App, routine: Routine) {
   cost = "{routine.cost.with_commas()} "
   frame.put(0, row, " ".repeat(frame.columns), style)
   frame.put(frame.columns - cost.size, row, cost, style)
-  frame.put(0, row, if is_held { "↕" } else { " " }, style)
+  frame.put(0, row, if is_held { "»" } else { " " }, style)
   frame.put(2, row, routine.title, style)
+  mark_style = if is_selected { style } else { caution }
+  frame.put(1, row, backward_mark(state.order, routine), mark_style)
+}
+
+// Points the way that the routine would have to move to mend its backward pairs.
+fn backward_mark(order: Order, routine: Routine) -> Str {
+  pairs = backward.pairs(order)
+  match (pairs.any(pair => pair.reader == routine), pairs.any(pair => pair.writer == routine)) {
+    (true, true) => "◆"
+    (true, false) => "▼"
+    (false, true) => "▲"
+    (false, false) => " "
+  }
 }
 
 fn wiring(routine: Routine) {

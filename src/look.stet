@@ -6,6 +6,7 @@ import ./schedule { Percent }
 pub const plain = Style {}
 pub const strong = Style { bold: true }
 pub const faint = Style { dim: true }
+pub const caution = Style { color: :yellow, bold: true }
 pub const alarm = Style { color: :red, bold: true }
 
 pub const no_delay = "This route passes through an overloaded lane, so it has no reliable delay."

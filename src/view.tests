@@ -106,7 +106,7 @@ test "each overloaded lane of any order is marked in its own panel" (moves: List
 fn figures_for(screen: Str, title: Str) -> Text {
   line = screen.lines().first_where(each => each.contains(title) and each.starts_with("│"))
   (_, some(rest)) = (line else panic("it isn't listed")).cut_text(title) else panic("it was found")
-  rest.cut_text("│").0.words().list().join(" ")
+  rest.cut_text("│").0.replace("▼", "").words().list().join(" ")
 }
 
 test "a move shows each delay with its change" {
@@ -147,6 +147,30 @@ test "any order's list shows each route's own delay, or that it has none" (moves
     expected = if delay is some(time) { time.with_commas() } else { "overloaded" }
     expect figures_for(screen, route.title()) == expected
   }
+}
+
+test "a backward pair is marked and explained until it's mended" {
+  var sitting = Sitting()
+  screen = sitting.press("")
+  expect screen.contains("▼Throttle drive     265") and screen.contains("▲Torque demand")
+  expect screen.contains("Pedal → Throttle   ▼") and screen.contains("▼Throttle drive  10 ms")
+  expect screen.contains("Backward pair 1 of 1: Throttle drive runs before Torque demand,")
+  expect screen.contains("so it gets the torque target a whole cycle of 10,000 µs late.")
+
+  mended = sitting.press(" " + down)
+  expect mended.contains("No backward pairs.") and not mended.contains("▼")
+}
+
+test "of several backward pairs, the selected routine's is explained, or else the route's" {
+  fast: List<controller.Routine> = [:spark_timing, :crank_decode, :knock_detect]
+  var sitting = Sitting(order_with(fast, [:throttle_drive, :torque_demand, :pedal_filter]))
+  screen = sitting.press("")
+  expect screen.contains("Throttle drive runs before Torque demand")
+  expect screen.contains("◆Torque demand")
+
+  expect sitting.press(left + down + down).contains("Spark timing runs before Knock detect")
+  expect sitting.press(right + right + down.repeat(5) + "1")
+    .contains("Spark timing runs before Crank decode")
 }
 
 test "any keys work on a screen of any size" (choices: List<u8>, columns: u8, rows: u8) {
