@@ -19,6 +19,26 @@ pub fn Order.initial() -> Order {
   }
 }
 
+pub data Misplaced { routine: Routine }
+
+Misplaced is Shown {
+  fn text(self) -> LogLine { "{@routine.name} has to be listed exactly once" }
+}
+
+// Takes the routines of each lane, fastest first.
+pub fn Order.from_lanes(take lanes: [List<Routine>; 3]) -> Order {
+  claim succeeds == every routine in Routine.all { times_placed(old lanes, routine) == 1 }
+  claim if succeeds { result.lanes == old lanes }
+
+  for routine in Routine.all {
+    times = lanes.sum(lane => lane.count(listed => listed == routine))
+    prove times == times_placed(lanes, routine)
+    if times != 1 { fail Misplaced { routine } }
+  }
+
+  Order { lanes }
+}
+
 pub fn Order.routines(self, lane: Lane) -> [Routine] { @lanes[Int(lane)] }
 
 pub data Place { lane: Lane, position: Size }
