@@ -8,8 +8,9 @@ pub type RouteIndex = Int where 0 <= it < routes.size
 
 pub data App {
   order: Order,
-  // Each delay is shown with its change from this order.
-  baseline: Order,
+  file_name: Text,
+  // What the file holds, or none if there's no file yet.
+  saved: Order?,
   selected: Routine = :throttle_drive,
   // While the selected routine is held, the arrows move it, and not the selection.
   is_holding: Bool = false,
@@ -17,9 +18,21 @@ pub data App {
   route_index: RouteIndex = 3,
   // The order before each move, oldest first, with the routine that was moved.
   history: List<(Order, Routine)> = [],
+  is_confirming_quit: Bool = false,
+  // This is shown until the next key.
+  warning: Text = "",
 }
 
-pub fn App.new(order: Order) -> App { App { order, baseline: order } }
+pub fn App.new(file_name: Str, saved: Order?) -> App {
+  App { order: saved else Order.initial(), file_name, saved }
+}
+
+// The order that the next start would show. Each delay is shown with its change from this one.
+pub fn App.baseline(self) -> Order { @saved else Order.initial() }
+
+pub fn App.has_changes(self) -> Bool { @order != @baseline() }
+
+pub fn App.mark_saved(edit self) { @saved = @order }
 
 pub fn App.route(self) -> read Route { routes[@route_index] }
 

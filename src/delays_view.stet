@@ -38,7 +38,7 @@ fn delay_row(state: App, index: Size, route: Route) {
 
   if tracing.delay(state.order, route) is some(delay) {
     runs.push(Run { text: delay.with_commas().pad_start(8), style: strong })
-    if tracing.delay(state.baseline, route) is some(before) { runs.push(change(delay - before)) }
+    if tracing.delay(state.baseline(), route) is some(before) { runs.push(change(delay - before)) }
   } else {
     runs.push(Run { text: " overloaded", style: alarm })
   }

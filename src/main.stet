@@ -1,4 +1,4 @@
-// lanes
+// lanes [FILE]
 //
 // Lets an engineer arrange a controller's routines, and shows what that does to its delays.
 import cli
@@ -7,20 +7,43 @@ import screen_io { ScreenIo }
 import terminal
 import extra/term_ui as ui
 import ./app { App }
-import ./order { Order }
+import ./document { ChangedElsewhere, Document }
 import ./view
 
 // Shows how old a sensor reading is by the time it affects an output.
-data Options is cli.Cli {}
+data Options {
+  file: cli.File?,  // where the order is saved (lanes.json by default)
+}
+
+Options is cli.Cli { file as "FILE" }
 
 // How long the program has to finish after a signal such as SIGTERM.
 const time_to_stop = 5s
 
+type State { app: App, document: Document }
+
+// Returns whether the order was saved. If it wasn't, the screen says why.
+fn save(edit app: App, edit file: Document) -> Bool {
+  file.save(app.order) catch e {
+    app.warning = match e {
+      ChangedElsewhere(_) => "Not saved: something else changed the file. Press s to replace it."
+      io.Error(problem) => "Not saved: {problem}"
+    }
+
+    return false
+  }
+
+  app.mark_saved()
+  true
+}
+
 // Takes over the terminal, runs the view until it ends, and then puts the terminal back.
-fn run_on_screen(edit app: App) -> ui.Ending {
+fn run_on_screen(edit state: State) -> ui.Ending {
   (ending, received) = terminal.full_screen(time_to_stop, screen => with ScreenIo = screen.io() {
-    ui.run(edit app, (edit draft, edit provider) => with ui.View = edit provider {
-      view.show(edit draft)
+    ui.run(edit state, ui.Options { uses_mouse: false }, (edit draft, edit provider) => {
+      with ui.View = edit provider {
+        view.show(edit draft.app, (edit current) => save(edit current, edit draft.document))
+      }
     })
   })
 
@@ -29,14 +52,19 @@ fn run_on_screen(edit app: App) -> ui.Ending {
   ending
 }
 
-fn main() -> u8 {
-  _ = cli.read<Options>("lanes") catch e { return cli.report(e) }
-  var app = App.new(Order.initial())
-  ending = run_on_screen(edit app) catch e {
+pub fn main() -> u8 {
+  options = cli.read<Options>("lanes") catch e { return cli.report(e) }
+  path: Path = if options.file is some(named) { named.path() } else { "lanes.json" }
+  file = Document.open(path) catch e { return io.report(1, "lanes: {e}") }
+  saved = file.order() catch e {
+    return io.report(1, "lanes: {path.display()} doesn't hold a saved order: {e}")
+  }
+
+  var state = State { app: App.new(path.display(), saved), document: file }
+  ending = run_on_screen(edit state) catch e {
     return io.report(1, "lanes: can't use the terminal: {e}")
   }
 
-  // Save the user's work however it ended, but act on what they chose only after a quit.
   match ending {
     :quit => 0
     :interrupted => 130  // as a shell reports Ctrl-C

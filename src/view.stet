@@ -5,18 +5,46 @@ import ./app { App }
 import ./controller { routes }
 import ./delays_view
 import ./lanes_view
-import ./look { faint, strong }
+import ./look { alarm, caution, faint, strong }
 
 // This runs again after every key or timer, so the state changes only inside a handler.
-pub fn show(edit state: App) {
-  ui.label(" Control Loop Lanes", style: strong)
+// `save` returns whether it succeeded.
+pub fn show(edit state: App, save: fn(edit App) -> Bool) {
+  title_bar(state)
   lanes_view.show(state)
   delays_view.show(state)
-  key_hints(state)
-  handle_keys(edit state)
+  if state.warning.is_empty() {
+    key_hints(state)
+  } else {
+    ui.text(" {state.warning}", style: alarm)
+  }
+
+  handle_keys(edit state, save)
+  if state.is_confirming_quit { quit_dialog(edit state, save) }
 }
 
-fn handle_keys(edit state: App) {
+fn title_bar(state: App) {
+  (status, style) = if state.has_changes() {
+    ("changed", caution)
+  } else if state.saved is none {
+    ("not saved yet", faint)
+  } else {
+    ("saved", faint)
+  }
+
+  ui.row(gap: 1, () => {
+    ui.label(" Control Loop Lanes", style: strong)
+    ui.label("{state.file_name} ·", style: faint, align: :right, width: :fill)
+    ui.label("{status} ", style: style)
+  })
+}
+
+fn handle_keys(edit state: App, save: fn(edit App) -> Bool) {
+  ui.intercept_keys(_ => {
+    state.warning.clear()
+    false
+  })
+
   if ui.is_pressed(:up) { state.go(:up) }
   if ui.is_pressed(:down) { state.go(:down) }
   if ui.is_pressed(:left) { state.go(:left) }
@@ -30,7 +58,23 @@ fn handle_keys(edit state: App) {
   }
 
   if ui.is_pressed(:char('u')) { state.undo() }
-  if ui.is_pressed(:char('q')) { ui.quit() }
+  if ui.is_pressed(:char('s')) { _ = save(edit state) }
+  if ui.is_pressed(:char('q')) {
+    if state.has_changes() { state.is_confirming_quit = true } else { ui.quit() }
+  }
+}
+
+fn quit_dialog(edit state: App, save: fn(edit App) -> Bool) {
+  ui.dialog("quit", "Save the new order before quitting?", () => {
+    if ui.is_pressed(:char('s'), help: "save") {
+      state.is_confirming_quit = false
+      if save(edit state) { ui.quit() }
+    }
+
+    if ui.is_pressed(:char('d'), help: "discard") { ui.quit() }
+    if ui.is_pressed(:escape, help: "go back") { state.is_confirming_quit = false }
+    ui.key_help()
+  })
 }
 
 fn key_hints(state: App) {
@@ -39,6 +83,7 @@ fn key_hints(state: App) {
     ("Space", if state.is_holding { "drop" } else { "grab" }),
     ("Tab", "route"),
     ("u", "undo"),
+    ("s", "save"),
     ("q", "quit"),
   ]
 

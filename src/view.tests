@@ -15,11 +15,18 @@ const left = "\x1b[D"
 type Sitting { state: App, session: ui.Session }
 
 fn Sitting.new(order: Order = Order.initial(), size: (Int, Int) = (80, 24)) -> Sitting {
-  Sitting { state: App.new(order), session: ui.Session.new(size) }
+  Sitting { state: App.new("lanes.json", order), session: ui.Session.new(size) }
 }
 
 fn Sitting.frame(edit self) -> Frame {
-  @session.render((edit provider) => with ui.View = edit provider { show(edit @state) })
+  @session.render((edit provider) => with ui.View = edit provider {
+    show(edit @state, pretend_to_save)
+  })
+}
+
+fn pretend_to_save(edit state: App) -> Bool {
+  state.mark_saved()
+  true
 }
 
 // Returns the text on the screen after these keys.
@@ -171,6 +178,21 @@ test "of several backward pairs, the selected routine's is explained, or else th
   expect sitting.press(left + down + down).contains("Spark timing runs before Knock detect")
   expect sitting.press(right + right + down.repeat(5) + "1")
     .contains("Spark timing runs before Crank decode")
+}
+
+test "changes are counted from the last save" {
+  var sitting = Sitting()
+  expect figures_for(sitting.press(" " + down + "s"), "Pedal → Throttle") == "1,365"
+  screen = sitting.press("u")
+  expect figures_for(screen, "Pedal → Throttle") == "10,445 +9,080" and screen.contains("· changed")
+}
+
+test "q asks first only if the order has changed, and Esc goes back" {
+  var sitting = Sitting()
+  expect sitting.press(" " + down + "q").contains("Save the new order before quitting?")
+  expect not sitting.press("\x1b").contains("before quitting?") and not sitting.session.has_quit()
+  _ = sitting.press("uq")
+  expect sitting.session.has_quit()
 }
 
 test "any keys work on a screen of any size" (choices: List<u8>, columns: u8, rows: u8) {

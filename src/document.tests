@@ -1,0 +1,23 @@
+import sim
+import system { FakeDisk, FakeLog }
+import ./samples { order_with }
+
+with Fs, Disk, FileInfo, FileControl = FakeDisk.new(), Log = FakeLog.new()
+
+fn save_order(order: Order) {
+  var file = Document.open("lanes.json")
+  file.save(order)
+}
+
+test "whatever fails, the file holds a whole order, and the new one if the save succeeded" {
+  save_order(Order.initial())
+  newer = order_with([], [])
+  is_saved = simulate(() => sim.with_crashes(() => {
+    save_order(newer) catch _ { return false }
+    true
+  }))
+
+  Disk.restart(Sim.below(9))
+  found = Document.open("lanes.json").order()
+  expect found == newer or (found == Order.initial() and not is_saved)
+}

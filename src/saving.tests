@@ -1,0 +1,114 @@
+// These tests run the real main on a simulated machine, with its own disk and terminals.
+import extra/tui
+import server/scenarios {
+  HostProcess, becomes_true, read_file, run_command, start_command, write_file,
+}
+import ./main
+import ./order { Order, Place }
+import ./report
+
+const down = "\x1b[B"
+const mend_the_pair = " " + down + " "
+
+fn screen(program: HostProcess) -> Text {
+  var pane = tui.Pane.new(80, 24, 0)
+  _ = pane.push(program.terminal_output().bytes)
+  pane.frame(0).text()
+}
+
+// Types the keys, and waits for the screen to show the text.
+fn press(program: HostProcess, keys: Str, expected: Str) {
+  program.type_text(keys)
+  expect becomes_true(5s, () => screen(program).contains(expected))
+}
+
+fn start(arguments: Str = "") -> HostProcess {
+  program = start_command(arguments, has_terminal: true)
+  press(program, "", "Control Loop Lanes")
+  program
+}
+
+fn quit(program: HostProcess, keys: Str = "q") {
+  program.type_text(keys)
+  expect program.wait_for_exit(5s) == 0
+}
+
+fn mended_order() -> Order {
+  var order = Order.initial()
+  order.move(:throttle_drive, Place { lane: :medium, position: 2 })
+  order
+}
+
+test "an order that's saved is there at the next start" with scenarios {
+  scenarios.run(main.main, autostart: false, () => {
+    first = start()
+    press(first, "", "lanes.json · not saved yet")
+    press(first, mend_the_pair, "lanes.json · changed")
+    press(first, "s", "lanes.json · saved")
+    quit(first)
+    expect read_file("lanes.json") == report.encode(mended_order())
+
+    second = start()
+    press(second, "", "No backward pairs.")
+    quit(second)
+  })
+}
+
+test "quitting saves to the file that was named, but only if asked to" with scenarios {
+  scenarios.run(main.main, autostart: false, () => {
+    quit(start("mine.json"))
+    quit(start("mine.json"), mend_the_pair + "qd")
+    expect read_file("mine.json") is none
+
+    quit(start("mine.json"), mend_the_pair + "qs")
+    expect read_file("mine.json") == report.encode(mended_order())
+    expect read_file("lanes.json") is none
+  })
+}
+
+test "one copy doesn't replace what another has saved without a warning" with scenarios {
+  scenarios.run(main.main, autostart: false, () => {
+    first = start()
+    second = start()
+    press(first, mend_the_pair + "s", "· saved")
+    press(second, "s", "something else changed the file")
+    expect read_file("lanes.json") == report.encode(mended_order())
+
+    press(second, "s", "· saved")
+    expect read_file("lanes.json") == report.encode(Order.initial())
+    quit(first)
+    quit(second)
+  })
+}
+
+test "of two copies that save at the same time, just one succeeds" with scenarios {
+  scenarios.run(main.main, autostart: false, () => {
+    copies = [start(), start()]
+    copies[0].type_text(mend_the_pair + "s")
+    copies[1].type_text("s")
+    expect becomes_true(5s, () => copies.any(program => screen(program).contains("Not saved")))
+    expect becomes_true(5s, () => copies.count(program => screen(program).contains("· saved")) == 1)
+
+    winner = if screen(copies[0]).contains("· saved") { mended_order() } else { Order.initial() }
+    expect read_file("lanes.json") == report.encode(winner)
+  })
+}
+
+test "a save that fails says why, and doesn't quit" with scenarios {
+  scenarios.run(main.main, autostart: false, () => {
+    program = start("nowhere/lanes.json")
+    press(program, mend_the_pair + "qs", "Not saved")
+    press(program, "u", "Backward pair 1 of 1")
+    expect not screen(program).contains("Not saved")
+    quit(program)
+  })
+}
+
+test "a file that isn't a saved order is refused, and left alone" with scenarios {
+  scenarios.run(main.main, autostart: false, () => {
+    write_file("lanes.json", "shopping list")
+    result = run_command("")
+    expect result.exit_code == 1 and result.stderr.contains("doesn't hold a saved order")
+    expect read_file("lanes.json") == "shopping list"
+  })
+}
