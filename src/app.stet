@@ -1,6 +1,7 @@
 // The state of the interface, and what the engineer can do to it. It knows nothing of the screen.
 import ./controller { Lane, Route, Routine, routes }
 import ./order { Order, Place }
+import ./tracing { Journey }
 
 pub type Direction = up | down | left | right
 
@@ -16,6 +17,10 @@ pub data App {
   is_holding: Bool = false,
   // The route that's being traced. At first it's the one with the initial backward pair.
   route_index: RouteIndex = 3,
+  // On a short screen, the timeline takes the place of the delays.
+  shows_timeline: Bool = false,
+  // Which write of the output the timeline shows, counted from the slowest.
+  write_offset: Int = 0,
   // The order before each move, oldest first, with the routine that was moved.
   history: List<(Order, Routine)> = [],
   is_confirming_quit: Bool = false,
@@ -36,12 +41,29 @@ pub fn App.mark_saved(edit self) { @saved = @order }
 
 pub fn App.route(self) -> read Route { routes[@route_index] }
 
-pub fn App.choose_route(edit self, index: RouteIndex) { @route_index = index }
+pub fn App.choose_route(edit self, index: RouteIndex) {
+  @route_index = index
+  @rewind()
+}
 
 // Goes round from the last route to the first, or back.
 pub fn App.step_route(edit self, steps: Int) {
   @choose_route((@route_index + steps).floor_mod(routes.size))
 }
+
+// The journey that the timeline shows, or none if the route passes through an overloaded lane.
+pub fn App.journey(self) -> Journey? {
+  timings = try tracing.chain(@order, @route())
+  tracing.journey(timings, tracing.slowest_turn(timings) + @write_offset).in_first_pattern()
+}
+
+pub fn App.step_write(edit self, steps: Int) {
+  @shows_timeline = true
+  @write_offset += steps
+}
+
+// Goes back to the slowest write, as the timeline does for a new route or a new order.
+fn App.rewind(edit self) { @write_offset = 0 }
 
 pub fn App.go(edit self, direction: Direction) {
   if @is_holding { @move_selected(direction) } else { @select_next(direction) }
@@ -86,9 +108,11 @@ fn App.move_selected(edit self, direction: Direction) {
   to = @place_toward(from, direction) else beside else return
   @history.push((@order, @selected))
   @order.move(@selected, to)
+  @rewind()
 }
 
 pub fn App.undo(edit self) {
   (order, moved) = @history.pop() else return
   (@order, @selected) = (order, moved)
+  @rewind()
 }

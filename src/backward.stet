@@ -23,6 +23,12 @@ pub fn is_backward(order: Order, pair: Pair) -> Bool {
     and reader.position < writer.position
 }
 
+// Whether the routine at that step of the route is ahead of the one that it reads from.
+pub fn is_late_at(order: Order, route: Route, step: Size) -> Bool {
+  step > 0
+    and is_backward(order, Pair { writer: route.routines[step - 1], reader: route.routines[step] })
+}
+
 pub fn pairs(order: Order) -> List<Pair> {
   claim every pair: Pair { result.has(pair) == is_backward(order, pair) }
 

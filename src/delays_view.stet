@@ -63,11 +63,7 @@ fn breakdown(state: App) {
     wait = if step == 0 { "" } else { (run.start - journey.runs[step - 1].end).with_commas() }
     lane = timings[step].lane
     figures = columns(lane.title, wait, (run.end - run.start).with_commas())
-    is_late = step > 0 and backward.is_backward(state.order, Pair {
-      writer: route.routines[step - 1],
-      reader: routine,
-    })
-
+    is_late = backward.is_late_at(state.order, route, step)
     (mark, style) = if is_late { ("▼", caution) } else { (" ", lane_style(lane)) }
     ui.label("{mark}{routine.title.pad_end(14)}{figures}", style: style)
   }

@@ -1,5 +1,6 @@
-// The colors and number formats that the panels share.
-import extra/tui { Color, Style }
+// The colors, number formats and hints that the panels share.
+import extra/term_ui as ui
+import extra/tui { Color, Run, Style }
 import ./controller { Lane }
 import ./schedule { Percent }
 
@@ -22,3 +23,13 @@ pub fn lane_style(lane: Lane) -> Style { Style { color: lane_color(lane) } }
 pub fn micros(time: Int) -> Text { "{time.with_commas()} µs" }
 
 pub fn percent(share: Percent) -> Text { "{share.text().without_trailing_zeros()}%" }
+
+// A line of keys, each with what it does.
+pub fn key_hints(hints: [(Str, Str)]) {
+  var runs = List<Run>()
+  for (key, action) in hints {
+    runs.extend([Run { text: " {key} ", style: strong }, Run { text: "{action} ", style: faint }])
+  }
+
+  ui.styled_text(runs, wraps: false)
+}

@@ -10,6 +10,8 @@ pub data Recording {
   executions: List<Execution> = [],
   // The lanes that were still working when a turn fell due, or had only just then finished.
   late_lanes: List<Lane> = [],
+  // The lane that had the processor in each microsecond.
+  owners: List<Lane?> = [],
 }
 
 type Progress {
@@ -23,7 +25,7 @@ type Progress {
 pub fn record(order: Order, length: Int) -> Recording {
   var recording = Recording {}, progress = [Progress {}; 3]
   for now in 0..=length {
-    var is_taken = false
+    recording.owners.push(none)
     for lane in [Lane.fast, Lane.medium, Lane.slow] {
       edit state = progress[Int(lane)]
       routines = order.routines(lane)
@@ -35,8 +37,8 @@ pub fn record(order: Order, length: Int) -> Recording {
         state.due += routines.size
       }
 
-      if is_taken or state.finished == state.due { continue }
-      is_taken = true
+      if recording.owners[now] is not none or state.finished == state.due { continue }
+      recording.owners[now] = lane
       routine = routines[state.finished % routines.size]
       if state.spent == 0 { state.start = now }
       state.spent += 1

@@ -89,6 +89,24 @@ spec fn asked_per_pattern(order: Order, lane: Lane) -> Int {
   }
 }
 
+// How long the lane has had the processor between time 0 and that moment. An overloaded lane takes
+// all the time that's left for it.
+pub fn time_used(order: Order, lane: Lane, moment: Size) -> Int {
+  whole_turns = moment / lane.period
+  whole_turns * min(work(order, lane), time_left(order, lane, lane.period))
+    + min(work(order, lane), time_left(order, lane, moment % lane.period))
+}
+
+// The time that faster lanes leave in the first `elapsed` microseconds of a turn.
+fn time_left(order: Order, lane: Lane, elapsed: Size) -> Int {
+  var left = Int(elapsed)
+  for faster in Lane.all {
+    if faster.period < lane.period { left -= time_used(order, faster, elapsed) }
+  }
+
+  left
+}
+
 // When a routine starts and ends, counted from the beginning of each of its lane's turns. It may be
 // interrupted in between.
 pub data Timing { lane: Lane, start: Int, end: Int } where 0 <= start < end < lane.period

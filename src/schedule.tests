@@ -65,3 +65,16 @@ test "any order runs as it does on a processor that's stepped by microseconds" (
   expect_same_as_processor(order_after(moves))
   expect_same_as_processor(workable_order_after(moves))
 }
+
+test "the time that a lane has used is the same as on the processor" (moves: List<Move>) {
+  for order in [order_after(moves), workable_order_after(moves)] {
+    var used = [0; 3]
+    for now, owner in processor.record(order, 120_000).owners {
+      if now % 97 == 0 {
+        expect Lane.all.map(lane => time_used(order, lane, now)) == used
+      }
+
+      if owner is some(lane) { used[Int(lane)] += 1 }
+    }
+  }
+}

@@ -50,6 +50,12 @@ pub fn Journey.read_at(self) -> Int { @runs[0].start }
 pub fn Journey.written_at(self) -> Int { @runs[@runs.size - 1].end }
 pub fn Journey.age(self) -> Int { @written_at() - @read_at() }
 
+// The same journey, moved by whole patterns so that its reading is taken in the first.
+pub fn Journey.in_first_pattern(self) -> Journey {
+  shift = @read_at().floor_mod(pattern_length) - @read_at()
+  Journey { runs: @runs.map(run => Run { start: run.start + shift, end: run.end + shift }) }
+}
+
 // Works back from the write of the output in that turn to the reading that it used.
 pub fn journey(timings: [Timing], turn: Int) -> Journey {
   require timings.size > 0

@@ -1,23 +1,26 @@
 // How the screen is laid out, and what each key does.
 import extra/term_ui as ui
-import extra/tui { Run }
 import ./app { App }
 import ./controller { routes }
 import ./delays_view
 import ./lanes_view
 import ./look { alarm, caution, faint, strong }
+import ./timeline_view
+
+// A screen this tall shows the delays and the timeline together.
+const rows_for_both = 36
 
 // This runs again after every key or timer, so the state changes only inside a handler.
 // `save` returns whether it succeeded.
 pub fn show(edit state: App, save: fn(edit App) -> Bool) {
-  title_bar(state)
-  lanes_view.show(state)
-  delays_view.show(state)
-  if state.warning.is_empty() {
-    key_hints(state)
-  } else {
-    ui.text(" {state.warning}", style: alarm)
-  }
+  ui.with_size((_, rows) => {
+    has_room_for_both = rows >= rows_for_both
+    title_bar(state)
+    lanes_view.show(state)
+    if has_room_for_both or not state.shows_timeline { delays_view.show(state) }
+    if has_room_for_both or state.shows_timeline { timeline_view.show(state) }
+    status_line(state, has_room_for_both)
+  })
 
   handle_keys(edit state, save)
   if state.is_confirming_quit { quit_dialog(edit state, save) }
@@ -57,6 +60,9 @@ fn handle_keys(edit state: App, save: fn(edit App) -> Bool) {
     if ui.is_pressed(:char(Char(u8('1' + index)))) { state.choose_route(index) }
   }
 
+  if ui.is_pressed(:char('t')) { state.shows_timeline = not state.shows_timeline }
+  if ui.is_pressed(:char(',')) { state.step_write(-1) }
+  if ui.is_pressed(:char('.')) { state.step_write(1) }
   if ui.is_pressed(:char('u')) { state.undo() }
   if ui.is_pressed(:char('s')) { _ = save(edit state) }
   if ui.is_pressed(:char('q')) {
@@ -77,20 +83,19 @@ fn quit_dialog(edit state: App, save: fn(edit App) -> Bool) {
   })
 }
 
-fn key_hints(state: App) {
-  hints = [
+fn status_line(state: App, has_room_for_both: Bool) {
+  if not state.warning.is_empty() { return ui.text(" {state.warning}", style: alarm) }
+
+  var hints: List<(Str, Str)> = [
     ("↑↓←→", if state.is_holding { "move" } else { "select" }),
     ("Space", if state.is_holding { "drop" } else { "grab" }),
     ("Tab", "route"),
-    ("u", "undo"),
-    ("s", "save"),
-    ("q", "quit"),
   ]
 
-  var runs = List<Run>()
-  for (key, action) in hints {
-    runs.extend([Run { text: " {key} ", style: strong }, Run { text: "{action} ", style: faint }])
+  if not has_room_for_both {
+    hints.push(("t", if state.shows_timeline { "delays" } else { "timeline" }))
   }
 
-  ui.styled_text(runs, wraps: false)
+  hints.extend([("u", "undo"), ("s", "save"), ("q", "quit")])
+  look.key_hints(hints)
 }

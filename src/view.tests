@@ -2,7 +2,7 @@
 import extra/tui { Frame }
 import ./controller
 import ./order { Order }
-import ./samples { Move, order_after, order_with }
+import ./samples { Move, order_after, order_with, workable_order_after }
 import ./schedule
 import ./tracing
 
@@ -193,6 +193,51 @@ test "q asks first only if the order has changed, and Esc goes back" {
   expect not sitting.press("\x1b").contains("before quitting?") and not sitting.session.has_quit()
   _ = sitting.press("uq")
   expect sitting.session.has_quit()
+}
+
+test "the timeline shows the lanes taking turns, and a backward pair's long wait" {
+  var sitting = Sitting()
+  expect sitting.press("t").contains("""
+    │ 1 ms lane      ██▄  ██▄  ██▄  ██▄  ██▄  ██▄  ██▄  ██▄  ██▄  ██▄  ██▄  ██▄  ██│
+    │ 10 ms lane       ▅██  ▅██  ▅██  ▅▆                                 ▅██  ▅██  │
+    │ 100 ms lane                                                                  │
+    │ Pedal filter     ██╮                                               ░░        │
+    │ Torque demand      ██████═══════════════════════════════════════════╗░░░░░░  │
+    │ Throttle drive    ░░                                                ██       │
+    """)
+  expect sitting.press("").contains("▏90 ms    ▏92 ms")
+  expect sitting.press("").contains("Read at 90,495 µs, and 10,445 µs old at the output, which is")
+  expect sitting.press("t").contains("Longest delay")
+}
+
+test "the timeline steps through the output's writes, and a move goes back to the slowest" {
+  var sitting = Sitting()
+  expect sitting.press("5.").contains("2,635 µs old at the output.")
+  expect sitting.press(",,").contains("10,635 µs old at the output.")
+  expect sitting.press(" " + down).contains("11,635 µs old at the output, which is the longest.")
+}
+
+test "a tall screen shows the delays and the timeline together" {
+  var sitting = Sitting(size: (80, 36))
+  screen = sitting.press("")
+  expect screen.contains("Longest delay") and screen.contains("on the timeline")
+  expect screen.contains("Fuel dose") and screen.contains("q quit")
+}
+
+test "the timeline has no journey through an overloaded lane" {
+  var sitting = Sitting(order_with([:heat_model], []))
+  expect sitting.press("t.").contains("passes through an overloaded lane")
+}
+
+test "any route's timeline has a run for each of its routines" (
+  moves: List<Move>,
+  index: app.RouteIndex,
+) {
+  var sitting = Sitting(workable_order_after(moves))
+  lines = sitting.press("t{index + 1}").lines()
+  for routine in routes[index].routines {
+    expect lines.any(line => line.starts_with("│ {routine.title}") and line.contains("█"))
+  }
 }
 
 test "any keys work on a screen of any size" (choices: List<u8>, columns: u8, rows: u8) {
