@@ -1,11 +1,14 @@
 // The state of the interface, and what the engineer can do to it. It knows nothing of the screen.
 import ./controller { Lane, Route, Routine, routes }
 import ./order { Order, Place }
+import ./playback { Playhead }
 import ./tracing { Journey }
 
 pub type Direction = up | down | left | right
 
 pub type RouteIndex = Int where 0 <= it < routes.size
+
+pub type Playback = stopped | playing(ticks: Size) | paused(ticks: Size)
 
 pub data App {
   order: Order,
@@ -21,6 +24,7 @@ pub data App {
   shows_timeline: Bool = false,
   // Which write of the output the timeline shows, counted from the slowest.
   write_offset: Int = 0,
+  playback: Playback = :stopped,
   // The order before each move, oldest first, with the routine that was moved.
   history: List<(Order, Routine)> = [],
   is_confirming_quit: Bool = false,
@@ -60,10 +64,32 @@ pub fn App.journey(self) -> Journey? {
 pub fn App.step_write(edit self, steps: Int) {
   @shows_timeline = true
   @write_offset += steps
+  @playback = :stopped
+}
+
+pub fn App.playhead(self) -> Playhead? {
+  match @playback {
+    :stopped => none
+    :playing(ticks) | :paused(ticks) => playback.playhead(try @journey(), ticks)
+  }
+}
+
+pub fn App.play_or_pause(edit self) {
+  @shows_timeline = true
+  @playback = match @playback {
+    :stopped => :playing(0)
+    :playing(ticks) => :paused(ticks)
+    :paused(ticks) => :playing(ticks)
+  }
+}
+
+pub fn App.advance_playback(edit self) {
+  if @playback is :playing(ticks) { @playback = :playing(ticks + 1) }
+  if @playhead() is none { @playback = :stopped }
 }
 
 // Goes back to the slowest write, as the timeline does for a new route or a new order.
-fn App.rewind(edit self) { @write_offset = 0 }
+fn App.rewind(edit self) { (@write_offset, @playback) = (0, :stopped) }
 
 pub fn App.go(edit self, direction: Direction) {
   if @is_holding { @move_selected(direction) } else { @select_next(direction) }

@@ -6,6 +6,7 @@ import ./backward
 import ./controller { Lane }
 import ./look { alarm, caution, faint, lane_style, micros, strong }
 import ./order { Order }
+import ./playback { Playhead }
 import ./schedule { Timing }
 import ./tracing { Journey }
 
@@ -56,11 +57,14 @@ fn draw(edit frame: Frame, state: App, journey: Journey) {
     if column + tick.char_count() <= columns { frame.put(label_width + column, 0, tick, faint) }
   }
 
-  for lane in Lane.all {
-    draw_lane(edit frame, 1 + Int(lane), axis, state.order, lane)
-  }
+  for lane in Lane.all { draw_lane(edit frame, axis, state.order, lane) }
 
   for step in 0..journey.runs.size { draw_step(edit frame, axis, state, journey, step) }
+  if state.playhead() is some(playhead) {
+    column = label_width + axis.column(playhead.moment)
+    for lane in Lane.all { frame.put(column, lane_row(lane), "┃", caution) }
+    frame.put(column, step_row(playhead.stage.step), "●", Style { ..caution, reverse: true })
+  }
 }
 
 fn milliseconds(time: Int) -> Text {
@@ -69,8 +73,13 @@ fn milliseconds(time: Int) -> Text {
 
 type Milliseconds = Decimal(3)
 
+// The axis is in row 0, with the lanes below it, and then the route's routines.
+fn lane_row(lane: Lane) -> Int { 1 + Int(lane) }
+fn step_row(step: Size) -> Int { 1 + Lane.all.size + step }
+
 // The height of each column is how much of its time the lane has the processor.
-fn draw_lane(edit frame: Frame, row: Int, axis: Axis, order: Order, lane: Lane) {
+fn draw_lane(edit frame: Frame, axis: Axis, order: Order, lane: Lane) {
+  row = lane_row(lane)
   style = if schedule.is_overloaded(order, lane) { alarm } else { lane_style(lane) }
   frame.put(1, row, "{lane.title} lane", style)
   for column in 0..axis.columns {
@@ -82,7 +91,7 @@ fn draw_lane(edit frame: Frame, row: Int, axis: Axis, order: Order, lane: Lane) 
 
 // Draws a routine's runs, the one that carries the reading, and its value's wait for the next.
 fn draw_step(edit frame: Frame, axis: Axis, state: App, journey: Journey, step: Size) {
-  row = 1 + Lane.all.size + step
+  row = step_row(step)
   route = state.route()
   routine = route.routines[step]
   timing = schedule.timing(state.order, routine) else panic("a journey has no overloaded lane")
@@ -112,11 +121,33 @@ fn is_under_way(timing: Timing, from: Int, to: Int) -> Bool {
 }
 
 fn caption(state: App, journey: Journey) {
+  if state.playhead() is some(playhead) {
+    ui.label(commentary(state, journey, playhead), style: strong)
+  } else {
+    ui.label(summary(state, journey), style: strong)
+  }
+
+  action = if state.playback is :playing(_) { "pause" } else { "play" }
+  look.key_hints([("p", action), (",", "earlier write"), (".", "later write")])
+}
+
+fn summary(state: App, journey: Journey) -> Text {
   is_longest = tracing.delay(state.order, state.route()) == journey.age()
-  ui.label(
-    " Read at {micros(journey.read_at())}, and {micros(journey.age())} old at the output"
-      + if is_longest { ", which is the longest." } else { "." },
-    style: strong,
-  )
-  look.key_hints([(",", "earlier write"), (".", "later write")])
+  " Read at {micros(journey.read_at())}, and {micros(journey.age())} old at the output"
+    + if is_longest { ", which is the longest." } else { "." }
+}
+
+fn commentary(state: App, journey: Journey, playhead: Playhead) -> Text {
+  route = state.route()
+  step = playhead.stage.step
+  routine = route.routines[step]
+  activity = if not playhead.stage.is_waiting {
+    "{routine.title} is working out {routine.writes.phrase()}"
+  } else if backward.is_late_at(state.order, route, step + 1) {
+    "{route.routines[step + 1].title} has already run, so it waits for the next cycle"
+  } else {
+    "the {routine.writes.title} waits for {route.routines[step + 1].title}"
+  }
+
+  "{micros(playhead.moment - journey.read_at()).pad_start(11)} old: {activity}."
 }

@@ -5,6 +5,7 @@ import ./controller { routes }
 import ./delays_view
 import ./lanes_view
 import ./look { alarm, caution, faint, strong }
+import ./playback
 import ./timeline_view
 
 // A screen this tall shows the delays and the timeline together.
@@ -23,6 +24,7 @@ pub fn show(edit state: App, save: fn(edit App) -> Bool) {
   })
 
   handle_keys(edit state, save)
+  if state.playback is :playing(_) and ui.every("play", playback.tick) { state.advance_playback() }
   if state.is_confirming_quit { quit_dialog(edit state, save) }
 }
 
@@ -61,6 +63,7 @@ fn handle_keys(edit state: App, save: fn(edit App) -> Bool) {
   }
 
   if ui.is_pressed(:char('t')) { state.shows_timeline = not state.shows_timeline }
+  if ui.is_pressed(:char('p')) { state.play_or_pause() }
   if ui.is_pressed(:char(',')) { state.step_write(-1) }
   if ui.is_pressed(:char('.')) { state.step_write(1) }
   if ui.is_pressed(:char('u')) { state.undo() }

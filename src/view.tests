@@ -240,12 +240,45 @@ test "any route's timeline has a run for each of its routines" (
   }
 }
 
+// Returns the text on the screen after that much time.
+fn Sitting.wait(edit self, time: Duration) -> Text {
+  for _ in 0..time.ms() / playback.tick.ms() {
+    @session.advance(playback.tick)
+    _ = @frame()
+  }
+
+  @frame().text()
+}
+
+test "p plays a reading through to the output, and pauses it" {
+  var sitting = Sitting()
+  expect sitting.press("p").contains("0 µs old: Pedal filter is working out pedal travel.")
+  expect sitting.wait(1500ms).contains("180 µs old: the pedal travel waits for Torque demand.")
+  expect sitting.wait(3s).contains("1,365 µs old: Throttle drive has already run, so it waits")
+
+  paused = sitting.press("p")
+  expect paused.contains("●") and sitting.wait(2s) == paused
+
+  _ = sitting.press("p")
+  expect sitting.wait(3s).contains("10,445 µs old at the output")
+  expect sitting.state.playback is :stopped
+}
+
+test "a move, another route or another write stops the playback" {
+  var sitting = Sitting()
+  _ = sitting.press("p")
+  _ = sitting.wait(1s)
+  expect not sitting.press(each(" " + down, "\t", ".")).contains("●")
+  expect sitting.state.playback is :stopped
+}
+
 test "any keys work on a screen of any size" (choices: List<u8>, columns: u8, rows: u8) {
   var sitting = Sitting(size: (Int(columns), Int(rows)))
   _ = sitting.frame()
   for choice in choices {
     events = sitting.session.active_events()
     sitting.session.send_event(events[choice % events.size])
+    sitting.session.advance(playback.tick)
     _ = sitting.frame()
   }
 }
