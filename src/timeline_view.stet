@@ -49,8 +49,6 @@ pub fn show(state: App) {
 
 fn draw(edit frame: Frame, state: App, journey: Journey) {
   columns = frame.columns - label_width
-  if columns <= columns_per_tick { return frame.put(0, 0, "Too narrow", faint) }
-
   axis = Axis(journey.read_at(), journey.written_at(), columns)
   for column in 0..columns by columns_per_tick {
     tick = "▏{milliseconds(axis.moment(column))}"

@@ -8,24 +8,42 @@ import ./look { alarm, caution, faint, strong }
 import ./playback
 import ./timeline_view
 
+// On a smaller screen, figures would lose digits, and routines would be moved out of sight.
+const min_columns = 80
+const min_rows = 20
+
 // A screen this tall shows the delays and the timeline together.
 const rows_for_both = 36
 
 // This runs again after every key or timer, so the state changes only inside a handler.
 // `save` returns whether it succeeded.
 pub fn show(edit state: App, save: fn(edit App) -> Bool) {
-  ui.with_size((_, rows) => {
-    has_room_for_both = rows >= rows_for_both
-    title_bar(state)
-    lanes_view.show(state)
-    if has_room_for_both or not state.shows_timeline { delays_view.show(state) }
-    if has_room_for_both or state.shows_timeline { timeline_view.show(state) }
-    status_line(state, has_room_for_both)
+  ui.with_size((columns, rows) => {
+    if columns >= min_columns and rows >= min_rows {
+      panels(state, rows >= rows_for_both)
+      handle_keys(edit state, save)
+    } else {
+      ui.text(
+        "This needs a terminal of {min_columns} by {min_rows}. Enlarge it, or press q to quit."
+      )
+      ui.text(state.warning, style: alarm)
+    }
   })
 
-  handle_keys(edit state, save)
+  if ui.is_pressed(:char('q')) {
+    if state.has_changes() { state.is_confirming_quit = true } else { ui.quit() }
+  }
+
   if state.playback is :playing(_) and ui.every("play", playback.tick) { state.advance_playback() }
   if state.is_confirming_quit { quit_dialog(edit state, save) }
+}
+
+fn panels(state: App, has_room_for_both: Bool) {
+  title_bar(state)
+  lanes_view.show(state)
+  if has_room_for_both or not state.shows_timeline { delays_view.show(state) }
+  if has_room_for_both or state.shows_timeline { timeline_view.show(state) }
+  status_line(state, has_room_for_both)
 }
 
 fn title_bar(state: App) {
@@ -68,9 +86,6 @@ fn handle_keys(edit state: App, save: fn(edit App) -> Bool) {
   if ui.is_pressed(:char('.')) { state.step_write(1) }
   if ui.is_pressed(:char('u')) { state.undo() }
   if ui.is_pressed(:char('s')) { _ = save(edit state) }
-  if ui.is_pressed(:char('q')) {
-    if state.has_changes() { state.is_confirming_quit = true } else { ui.quit() }
-  }
 }
 
 fn quit_dialog(edit state: App, save: fn(edit App) -> Bool) {

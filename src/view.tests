@@ -272,6 +272,21 @@ test "a move, another route or another write stops the playback" {
   expect sitting.state.playback is :stopped
 }
 
+test "a screen that's too small says so, and only quits" {
+  var sitting = Sitting(size: each((79, 24), (80, 19)))
+  expect sitting.press(" " + down).contains("This needs a terminal of 80 by 20.")
+  expect sitting.state.order == Order.initial()
+  _ = sitting.press("q")
+  expect sitting.session.has_quit()
+}
+
+test "the smallest screen shows the selection, the overloads and the keys" {
+  var sitting = Sitting(size: (80, 20))
+  screen = sitting.press(down + down + " " + left)
+  expect screen.count("OVERLOADED") == 3 and screen.contains("» Air model")
+  expect screen.contains("q quit")
+}
+
 test "any keys work on a screen of any size" (choices: List<u8>, columns: u8, rows: u8) {
   var sitting = Sitting(size: (Int(columns), Int(rows)))
   _ = sitting.frame()
