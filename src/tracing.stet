@@ -64,6 +64,9 @@ pub fn journey(timings: [Timing], turn: Int) -> Journey {
   claim result.runs[0].start == sensor_read_at(timings, turn)
   claim result.runs[timings.size - 1] == run_in(timings[timings.size - 1], turn)
 
+  // Each run is one that its routine really makes.
+  claim every step, run in result.runs { is_run_of(timings[step], run) }
+
   // Each run starts once its input is written, and before the next turn has written over it.
   claim every step in 1..timings.size {
     result.runs[step - 1].end
@@ -76,6 +79,11 @@ pub fn journey(timings: [Timing], turn: Int) -> Journey {
   if last == 0 { return Journey { runs: [run] } }
   earlier = journey(timings[..last], turn_seen(timings[last - 1], run.start))
   Journey { runs: earlier.runs + [run] }
+}
+
+spec fn is_run_of(timing: Timing, run: Run) -> Bool {
+  turn = run.start.floor_div(timing.lane.period)
+  run.start == start_in(timing, turn) and run.end == end_in(timing, turn)
 }
 
 // When the reading behind that turn's output was taken.
