@@ -1,7 +1,7 @@
 // Types into the built program, PROGRAM, on a terminal of its own, and checks what it draws.
-//
-// Keep this to starting, a key or two and quitting. Test whole screens with a ui.Session.
+// Whole screens are tested in src/view.tests.
 import exec
+import io
 import net
 import settings
 import tasks
@@ -15,8 +15,8 @@ fn wait_for(terminal: net.Conn, edit screen: tui.Pane, text: Str) {
   }
 }
 
-fn main() {
-  program = settings.program("PROGRAM") else panic("PROGRAM isn't set")
+// Waits for each text in turn and types its keys, the last of which have to end the program.
+fn converse(command: exec.Command, steps: [(Str, Str)]) {
   options = exec.Start {
     input: :terminal,
     output: :terminal,
@@ -25,16 +25,37 @@ fn main() {
     input_permit: exec.any_input(),
   }
 
-  // To pass arguments, write "{program} ARG" in place of `program`.
-  :started(child) = exec.start(program, options) else panic("it didn't start")
+  :started(child) = exec.start(command, options) else panic("it didn't start")
   terminal = Exec.stream(child, :input) else panic("it has no terminal")
   var screen = tui.Pane.new(80, 24, 0)
-  wait_for(terminal, edit screen, "load 17.55%")
-  terminal.add(" \x1b[D".bytes)
-  wait_for(terminal, edit screen, "load 76%")
-  terminal.add("q".bytes)
+  for (text, keys) in steps {
+    wait_for(terminal, edit screen, text)
+    terminal.add(keys.bytes)
+  }
 
   // Read to the end, since it can't end while the terminal's buffer is full.
   while tasks.limit_waits(10s, () => terminal.next()) is not none {}
   if not exec.wait_for_end(child) is :exited(0) { panic("it didn't end cleanly") }
+}
+
+fn expect_saved(path: Path, text: Str) {
+  if not io.read_text(path).contains(text) { panic("the file doesn't have {text}") }
+}
+
+fn main() {
+  program = settings.program("PROGRAM") else panic("PROGRAM isn't set")
+
+  // Mend the backward pair, save, and find it mended at the next start.
+  converse(program, [("Backward pair 1 of 1", " \x1b[B"), ("-9,080", "s"), ("· saved", "q")])
+  expect_saved("lanes.json", `"longest_us": 1365`)
+  converse(program, [("No backward pairs.", "pp"), ("Pedal filter is working out", "q")])
+
+  // Overload the fastest lane, and save to a file that's named on the command line.
+  io.make_folders("orders")
+  converse("{program} orders/hot.json", [
+    ("load 17.55%", " \x1b[D"),
+    ("load 76%", " \x1b[C \x1b[D"),
+    ("OVERLOADED", "qs"),
+  ])
+  expect_saved("orders/hot.json", `"is_overloaded": true`)
 }
