@@ -29,3 +29,13 @@
   the routine that starts next sees the value.
 - The controller has been running for a long time, so there are no start-up effects.
 - An empty lane is never overloaded.
+- A route through an overloaded lane has no delay. It's shown as "overloaded" and saved as null. An
+  overloaded order can still be saved.
+- A lane's load is its own work over its period. When it "ends" counts interruptions too.
+- Only two routines in the same lane can be a backward pair. A wait between lanes is just a wait.
+- A delay's change is from the saved order, or from the built-in one until there's a file.
+- Nothing is saved unless the engineer asks. Ctrl-C (exit code 130) or a signal drops unsaved moves.
+- If something else has changed the file, the first save is refused with a warning, and the next
+  replaces it. A save that fails says why, and the program stays open.
+- Only the order is read from a file, and its figures are worked out again. A file that isn't a saved
+  order, has an unknown field or doesn't list each routine once is refused, with exit code 1.
