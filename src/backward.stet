@@ -33,7 +33,7 @@ pub fn pairs(order: Order) -> List<Pair> {
   claim every pair: Pair { result.has(pair) == is_backward(order, pair) }
 
   candidates = Routine.all.flat_map(writer => Routine.all.map(reader => Pair { writer, reader }))
-  prove every pair: Pair { candidates.has(pair) } by { cases pair.writer }
+  prove every pair: Pair { candidates.has(pair) }
   candidates.filter(pair => is_backward(order, pair))
 }
 

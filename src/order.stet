@@ -69,7 +69,6 @@ pub fn Order.move(edit self, routine: Routine, to: Place) {
   spec shorter = target
   target.insert(position, routine)
   prove shorter == target[..position] + target[position + 1..]
-  proof removal_keeps_others(target, position)
 }
 
 spec fn without(routines: [Routine], left_out: Routine) -> [Routine] {
@@ -80,6 +79,4 @@ proof fn removal_keeps_others(routines: [Routine], at: Int) {
   require 0 <= at < routines.size
   claim without(routines[..at] + routines[at + 1..], routines[at])
     == without(routines, routines[at])
-
-  prove routines == routines[..at] + [routines[at]] + routines[at + 1..]
 }

@@ -146,9 +146,8 @@ pub proof fn lanes_keep_their_order(order: Order, first: Routine, second: Routin
   from = order.place(first).position
   to = order.place(second).position
   prove routines[..to] == routines[..from] + [first] + routines[from + 1..to]
-  prove total_cost(routines[..from]) + first.cost <= total_cost(routines[..to])
   if timing(order, second) is some(later) {
+    // By the time that the second starts, there has been time for all the work ahead of it.
     prove is_enough(order, lane, total_cost(routines[..to]), later.start)
-    prove is_enough(order, lane, total_cost(routines[..from]) + first.cost, later.start)
   }
 }

@@ -113,6 +113,8 @@ pub fn slowest_turn(timings: Chain) -> Size {
   var slowest: Size = 0, longest = journey(timings, 0).age()
   for turn in 1..write_count(timings) {
     invariant slowest < turn and longest == age_in(timings, slowest)
+
+    // This is why the last one to be kept is the slowest of them all.
     invariant every earlier in 0..turn { age_in(timings, earlier) <= longest }
 
     age = journey(timings, turn).age()
