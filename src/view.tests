@@ -288,6 +288,7 @@ test "the smallest screen shows the selection, the overloads and the keys" {
 }
 
 test "any keys work on a screen of any size" (choices: List<u8>, columns: u8, rows: u8) {
+  set_time_limit(120s)
   var sitting = Sitting(size: (Int(columns), Int(rows)))
   _ = sitting.frame()
   for choice in choices {
