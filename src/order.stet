@@ -10,6 +10,8 @@ spec fn times_placed(lanes: [List<Routine>; 3], routine: Routine) -> Int {
 
 // The order that a new file begins with. Its 10 ms lane has one backward pair to find.
 pub fn Order.initial() -> Order {
+  claim never panics
+
   Order {
     lanes: [
       [:crank_decode, :knock_detect, :spark_timing, :injector_drive],
@@ -29,6 +31,7 @@ Misplaced is Shown {
 pub fn Order.from_lanes(take lanes: [List<Routine>; 3]) -> Order {
   claim succeeds == every routine in Routine.all { times_placed(old lanes, routine) == 1 }
   claim if succeeds { result.lanes == old lanes }
+  claim never panics
 
   for routine in Routine.all {
     times = lanes.sum(lane => lane.count(listed => listed == routine))
@@ -39,18 +42,49 @@ pub fn Order.from_lanes(take lanes: [List<Routine>; 3]) -> Order {
   Order { lanes }
 }
 
-pub fn Order.routines(self, lane: Lane) -> [Routine] { @lanes[Int(lane)] }
+pub fn Order.routines(self, lane: Lane) -> [Routine] {
+  claim result.size <= Routine.all.size
+
+  routines = @lanes[Int(lane)]
+  prove every later in 0..routines.size {
+    every earlier in 0..later { routines[earlier] != routines[later] }
+  } by {
+    is_not_repeated(self, lane, earlier, later)
+  }
+
+  proof pigeonhole(routines, routine => routine, Routine.all)
+  routines
+}
+
+proof fn is_not_repeated(order: Order, lane: Lane, earlier: Int, later: Int) {
+  spec routines = order.lanes[Int(lane)]
+
+  require 0 <= earlier < later < routines.size
+
+  claim routines[earlier] != routines[later]
+
+  prove times_placed(order.lanes, routines[earlier]) == 1
+  prove routines.count_of(routines[earlier]) <= 1 by { cases lane }
+  if identical(routines[earlier], routines[later]) { count_of_repeated(routines, earlier, later) }
+}
 
 pub data Place { lane: Lane, position: Size }
 
 pub fn Order.place(self, routine: Routine) -> Place {
   claim @routines(result.lane).get(result.position) == some(routine)
+  claim every lane: Lane { @routines(lane).has(routine) == (lane == result.lane) }
+  claim never panics
+
+  prove times_placed(@lanes, routine) == 1
+  prove every lane: Lane {
+    @routines(lane).has(routine) == (@routines(lane).count_of(routine) > 0)
+  }
 
   for lane in Lane.all {
     if @routines(lane).find(routine) is some(position) { return Place { lane, position } }
   }
 
-  panic("every routine is in a lane")
+  never
 }
 
 // A position past the end of the lane puts the routine last.
@@ -59,6 +93,8 @@ pub fn Order.move(edit self, routine: Routine, to: Place) {
   claim every lane: Lane {
     without(@routines(lane), routine) == without((old self).routines(lane), routine)
   }
+
+  claim never panics
 
   from = @place(routine)
   proof removal_keeps_others(@routines(from.lane), from.position)
