@@ -2,25 +2,41 @@
 //
 // Each period divides the slower ones, so a lane meets the same interruptions in every turn, and
 // playing out its first turn gives them all.
-import ./controller { Lane, Routine }
+import ./controller { Lane, Routine, pattern_length }
 import ./order { Order }
 
 // A share of the processor's time. With the lanes' periods, three places are always exact.
 pub type Percent = Decimal(3)
 
-fn total_cost(routines: [Routine]) -> Size { routines.sum(routine => routine.cost) }
+fn total_cost(routines: [Routine]) -> Size {
+  require routines.size <= Routine.all.size
+  claim result == cost_of(routines)
+  claim result < pattern_length
+
+  routines.sum(routine => routine.cost)
+}
+
+spec fn cost_of(routines: [Routine]) -> Int { routines.sum(routine => routine.cost) }
 
 // How long one turn of the lane would take if nothing interrupted it.
-pub fn work(order: Order, lane: Lane) -> Size { total_cost(order.routines(lane)) }
+pub fn work(order: Order, lane: Lane) -> Size {
+  claim result == cost_of(order.routines(lane))
+  claim never panics
+
+  total_cost(order.routines(lane))
+}
 
 pub fn load(order: Order, lane: Lane) -> Percent {
   claim result.units * lane.period == work(order, lane) * 100_000
+  claim never panics
 
   Percent.units(work(order, lane) * (100_000 / lane.period))
 }
 
 // The work that faster lanes bring in the first `elapsed` microseconds of one of this lane's turns.
 fn interruptions(order: Order, lane: Lane, elapsed: Size) -> Size {
+  require elapsed < lane.period
+
   var total = 0
   for faster in Lane.all {
     if faster.period < lane.period {
@@ -68,7 +84,17 @@ fn time_to_do(order: Order, lane: Lane, needed: Size) -> Size? {
 }
 
 // How far into each turn the lane is done, or none if it's overloaded.
-pub fn finish_time(order: Order, lane: Lane) -> Size? { time_to_do(order, lane, work(order, lane)) }
+pub fn finish_time(order: Order, lane: Lane) -> Size? {
+  claim (result is none) == is_overloaded(order, lane)
+  claim if result is some(time) {
+    time < lane.period and is_just_enough(order, lane, work(order, lane), time)
+  }
+
+  claim never panics
+  claim terminates
+
+  time_to_do(order, lane, work(order, lane))
+}
 
 pub fn is_overloaded(order: Order, lane: Lane) -> Bool {
   claim result
@@ -77,8 +103,27 @@ pub fn is_overloaded(order: Order, lane: Lane) -> Bool {
   // The same from the engineer's side: a lane with work to do is marked just when it and the faster
   // lanes ask for all of the processor, or more.
   claim result == (work(order, lane) > 0 and asked_per_pattern(order, lane) >= 100_000)
+  claim never panics
+  claim terminates
 
-  finish_time(order, lane) is none
+  finish = time_to_do(order, lane, work(order, lane))
+  proof if finish is some(time) { finishing_leaves_time_to_spare(order, lane, time) }
+  prove if work(order, lane) == 0 { is_enough(order, lane, 0, 0) }
+  prove if asked_per_pattern(order, lane) < 100_000 {
+    is_enough(order, lane, work(order, lane), lane.period - 1)
+  } by {
+    cases lane
+  }
+
+  finish is none
+}
+
+proof fn finishing_leaves_time_to_spare(order: Order, lane: Lane, time: Int) {
+  require 0 <= time < lane.period and is_enough(order, lane, work(order, lane), time)
+  claim work(order, lane) == 0 or asked_per_pattern(order, lane) < 100_000 by {
+    cases lane
+    cases (time + 9_999) / 10_000
+  }
 }
 
 spec fn asked_per_pattern(order: Order, lane: Lane) -> Int {
@@ -114,7 +159,7 @@ pub data Timing { lane: Lane, start: Int, end: Int } where 0 <= start < end < la
 // This is none in an overloaded lane, which has no repeating schedule.
 pub fn timing(order: Order, routine: Routine) -> Timing? {
   spec at = order.place(routine)
-  spec due_first = total_cost(order.routines(at.lane)[..at.position])
+  spec due_first = cost_of(order.routines(at.lane)[..at.position])
   claim (result is none) == is_overloaded(order, at.lane)
   claim if result is some(times) {
     times.lane == at.lane
@@ -122,14 +167,22 @@ pub fn timing(order: Order, routine: Routine) -> Timing? {
       and is_just_enough(order, at.lane, due_first + routine.cost, times.end)
   }
 
+  claim never panics
+  claim terminates
+
   place = order.place(routine)
   if is_overloaded(order, place.lane) { return none }
 
   ahead = total_cost(order.routines(place.lane)[..place.position])
+  spec routines = order.routines(place.lane)
+  prove routines == routines[..place.position] + [routine] + routines[place.position + 1..]
+  prove ahead + routine.cost <= work(order, place.lane)
 
   // It starts with its first microsecond of work, which may be well after the routine ahead ends.
-  started = time_to_do(order, place.lane, ahead + 1) else panic("its lane finishes")
-  end = time_to_do(order, place.lane, ahead + routine.cost) else panic("its lane finishes")
+  started = time_to_do(order, place.lane, ahead + 1) else never
+  end = time_to_do(order, place.lane, ahead + routine.cost) else never
+  prove is_enough(order, place.lane, ahead + 1, end)
+  prove 0 < started <= end
   Timing { lane: place.lane, start: started - 1, end }
 }
 
@@ -148,6 +201,6 @@ pub proof fn lanes_keep_their_order(order: Order, first: Routine, second: Routin
   prove routines[..to] == routines[..from] + [first] + routines[from + 1..to]
   if timing(order, second) is some(later) {
     // By the time that the second starts, there has been time for all the work ahead of it.
-    prove is_enough(order, lane, total_cost(routines[..to]), later.start)
+    prove is_enough(order, lane, cost_of(routines[..to]), later.start)
   }
 }
