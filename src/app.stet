@@ -58,7 +58,8 @@ pub fn App.step_route(edit self, steps: Int) {
 // The journey that the timeline shows, or none if the route passes through an overloaded lane.
 pub fn App.journey(self) -> Journey? {
   timings = try tracing.chain(@order, @route())
-  tracing.journey(timings, tracing.slowest_turn(timings) + @write_offset).in_first_pattern()
+  turn = (tracing.slowest_turn(timings) + @write_offset).floor_mod(tracing.write_count(timings))
+  tracing.journey(timings, turn).in_first_pattern()
 }
 
 pub fn App.step_write(edit self, steps: Int) {

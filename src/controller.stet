@@ -63,8 +63,10 @@ pub table Routine | title: Str       | cost: Int | writes: Value  | reads: List<
 
 pub fn Routine.feeds(self, reader: Routine) -> Bool { reader.reads.has(@writes) }
 
-// A way from a sensor to an output. Each routine reads what the one before it wrote.
-pub data Route { sensor: Value, routines: List<Routine> } where routines.size > 0
+// A way from a sensor to an output. Each routine reads what the one before it wrote, and
+// none comes twice.
+pub data Route { sensor: Value, routines: List<Routine> }
+  where 0 < routines.size <= Routine.all.size
 
 pub fn Route.output(self) -> Value { @routines[@routines.size - 1].writes }
 

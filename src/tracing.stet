@@ -2,7 +2,7 @@
 //
 // Turn 0 of every lane begins at time 0. The controller has always been running, so there are turns
 // before that too.
-import ./controller { Route, pattern_length }
+import ./controller { Route, Routine, pattern_length }
 import ./order { Order }
 import ./schedule { Timing }
 
@@ -28,7 +28,7 @@ spec fn start_in(timing: Timing, turn: Int) -> Int { turn * timing.lane.period +
 spec fn end_in(timing: Timing, turn: Int) -> Int { turn * timing.lane.period + timing.end }
 
 // The timings of the routines along a route, from the sensor's reader to the output's writer.
-pub type Chain = List<Timing> where it.size > 0
+pub type Chain = List<Timing> where 0 < it.size <= Routine.all.size
 
 // This is none if the route passes through an overloaded lane.
 pub fn chain(order: Order, route: Route) -> Chain? {
@@ -37,6 +37,8 @@ pub fn chain(order: Order, route: Route) -> Chain? {
     timings.size == route.routines.size
       and every step, routine in route.routines { schedule.timing(order, routine) == timings[step] }
   }
+
+  claim never panics
 
   var timings = List<Timing>()
   for routine in route.routines { timings.push(try schedule.timing(order, routine)) }
@@ -57,12 +59,13 @@ pub fn Journey.in_first_pattern(self) -> Journey {
 }
 
 // Works back from the write of the output in that turn to the reading that it used.
-pub fn journey(timings: [Timing], turn: Int) -> Journey {
-  require timings.size > 0
+pub fn journey(timings: Chain, turn: Int) -> Journey {
+  require 0 <= turn < write_count(timings)
 
   claim result.runs.size == timings.size
   claim result.runs[0].start == sensor_read_at(timings, turn)
-  claim result.runs[timings.size - 1] == run_in(timings[timings.size - 1], turn)
+  claim result.runs[timings.size - 1].start == start_in(timings[timings.size - 1], turn)
+  claim result.runs[timings.size - 1].end == end_in(timings[timings.size - 1], turn)
 
   // Each run is one that its routine really makes.
   claim every step, run in result.runs { is_run_of(timings[step], run) }
@@ -74,11 +77,35 @@ pub fn journey(timings: [Timing], turn: Int) -> Journey {
       < result.runs[step - 1].end + timings[step - 1].lane.period
   }
 
+  // Each routine and the wait before it take under a pattern each.
+  claim every run in result.runs {
+    -2 * pattern_length * timings.size < run.start < run.end < pattern_length
+  }
+
+  claim never panics
+
   last = timings.size - 1
-  run = run_in(timings[last], turn)
-  if last == 0 { return Journey { runs: [run] } }
-  earlier = journey(timings[..last], turn_seen(timings[last - 1], run.start))
-  Journey { runs: earlier.runs + [run] }
+  var runs: List<Run> = [run_in(timings[last], turn)], carrier = turn
+  for step in reverse 0..last {
+    invariant runs.size == timings.size - step
+    invariant runs[0].start == start_in(timings[step], carrier)
+    invariant runs[runs.size - 1].start == start_in(timings[last], turn)
+    invariant runs[runs.size - 1].end == end_in(timings[last], turn)
+    invariant sensor_read_at(timings[..step + 1], carrier) == sensor_read_at(timings, turn)
+    invariant every at, run in runs { is_run_of(timings[step + at], run) }
+    invariant every at in 1..runs.size {
+      runs[at - 1].end <= runs[at].start < runs[at - 1].end + timings[step + at - 1].lane.period
+    }
+
+    invariant every run in runs {
+      -2 * pattern_length * runs.size < run.start < run.end < pattern_length
+    }
+
+    carrier = turn_seen(timings[step], runs[0].start)
+    runs.insert(0, run_in(timings[step], carrier))
+  }
+
+  Journey { runs }
 }
 
 spec fn is_run_of(timing: Timing, run: Run) -> Bool {
@@ -109,6 +136,7 @@ pub fn write_count(timings: Chain) -> Size {
 pub fn slowest_turn(timings: Chain) -> Size {
   claim result < write_count(timings)
   claim every turn in 0..write_count(timings) { age_in(timings, turn) <= age_in(timings, result) }
+  claim never panics
 
   var slowest: Size = 0, longest = journey(timings, 0).age()
   for turn in 1..write_count(timings) {
@@ -129,6 +157,7 @@ pub fn longest_journey(timings: Chain) -> Journey {
 
   // However long the engine runs, no output uses an older reading.
   claim every turn: Int { age_in(timings, turn) <= result.age() } by { age_repeats(timings, turn) }
+  claim never panics
 
   journey(timings, slowest_turn(timings))
 }
@@ -140,6 +169,9 @@ pub fn delay(order: Order, route: Route) -> Int? {
     longest == age_in(timings, slowest_turn(timings))
       and every turn: Int { age_in(timings, turn) <= longest }
   }
+
+  claim never panics
+  claim terminates
 
   longest_journey(try chain(order, route)).age()
 }
