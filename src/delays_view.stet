@@ -3,6 +3,7 @@ import extra/term_ui as ui
 import extra/tui { Run, Style }
 import ./app { App }
 import ./backward { Pair }
+import ./breakdown
 import ./controller { Route, routes }
 import ./look { alarm, caution, faint, lane_style, micros, plain, strong }
 import ./tracing
@@ -13,7 +14,7 @@ pub fn show(state: App) {
       for index, route in routes { delay_row(state, index, route) }
     })
 
-    ui.panel("{state.route().title()} at its slowest", width: :fill, () => breakdown(state))
+    ui.panel("{state.route().title()} at its slowest", width: :fill, () => show_legs(state))
   })
 
   ui.column(height: :fixed(2), () => explain_backward_pair(state))
@@ -52,24 +53,22 @@ fn change(difference: Int) -> Run {
   Run { text: "{sign}{difference.abs().with_commas()}".pad_start(9), style: Style { color } }
 }
 
-fn breakdown(state: App) {
+fn show_legs(state: App) {
   route = state.route()
-  timings = tracing.chain(state.order, route) else return ui.text(look.no_delay, style: alarm)
-  journey = tracing.longest_journey(timings)
+  legs = breakdown.legs(state.order, route) else return ui.text(look.no_delay, style: alarm)
 
   ui.label(" ".repeat(15) + columns("lane", "waits", "runs"), style: faint)
-  for step, routine in route.routines {
-    run = journey.runs[step]
-    wait = if step == 0 { "" } else { (run.start - journey.runs[step - 1].end).with_commas() }
-    lane = timings[step].lane
-    figures = columns(lane.title, wait, (run.end - run.start).with_commas())
+  for step, leg in legs {
+    wait = if step == 0 { "" } else { leg.wait.with_commas() }
+    figures = columns(leg.lane.title, wait, leg.run.with_commas())
     is_late = backward.is_late_at(state.order, route, step)
-    (mark, style) = if is_late { ("▼", caution) } else { (" ", lane_style(lane)) }
-    ui.label("{mark}{routine.title.pad_end(14)}{figures}", style: style)
+    (mark, style) = if is_late { ("▼", caution) } else { (" ", lane_style(leg.lane)) }
+    ui.label("{mark}{leg.routine.title.pad_end(14)}{figures}", style: style)
   }
 
+  age = legs.sum(leg => leg.wait + leg.run)
   ui.label("")
-  ui.label(" The reading is {micros(journey.age())} old.", style: strong)
+  ui.label(" The reading is {micros(age)} old.", style: strong)
 }
 
 fn columns(lane: Str, wait: Str, run: Str) -> Text {

@@ -167,6 +167,9 @@ pub fn timing(order: Order, routine: Routine) -> Timing? {
       and is_just_enough(order, at.lane, due_first + routine.cost, times.end)
   }
 
+  // Interruptions can only stretch a routine.
+  claim if result is some(times) { times.end - times.start >= routine.cost }
+
   claim never panics
   claim terminates
 
@@ -181,7 +184,7 @@ pub fn timing(order: Order, routine: Routine) -> Timing? {
   // It starts with its first microsecond of work, which may be well after the routine ahead ends.
   started = time_to_do(order, place.lane, ahead + 1) else never
   end = time_to_do(order, place.lane, ahead + routine.cost) else never
-  prove is_enough(order, place.lane, ahead + 1, end)
+  prove is_enough(order, place.lane, ahead + 1, end - routine.cost + 1)
   prove 0 < started <= end
   Timing { lane: place.lane, start: started - 1, end }
 }
