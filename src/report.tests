@@ -15,6 +15,18 @@ test "an overloaded lane is saved as one, with no delays" {
   expect saved.contains(`"is_overloaded": true`) and saved.count(`"longest_us": null`) == 8
 }
 
+test "a delay is saved under the lane that writes its output, and a pair under its own" {
+  order = order_with([:spark_timing, :crank_decode], [:injector_drive, :fuel_dose])
+  lanes = json.decode<Report>(encode(order)).lanes
+  expect lanes.map(lane => lane.delays.map(delay => delay.output))
+    == [[:spark, :spark], [:injector, :injector, :injector, :injector], [:throttle, :fan]]
+  expect lanes.map(lane => lane.backward_pairs.map(pair => pair.reader))
+    == [[:spark_timing], [:injector_drive], []]
+
+  // The 100 ms lane has 6,305 µs of work, and gives way to ten turns of 250 µs and one of 465.
+  expect lanes.map(lane => lane.ends_us) == [some(250), some(715), some(6_305 + 2_500 + 465)]
+}
+
 test "any order reads back, and is saved with its own figures" (moves: List<Move>) {
   for order in [order_after(moves), workable_order_after(moves)] {
     expect decode(encode(order)) == order
