@@ -57,9 +57,7 @@ pub fn App.step_route(edit self, steps: Int) {
 
 // The journey that the timeline shows, or none if the route passes through an overloaded lane.
 pub fn App.journey(self) -> Journey? {
-  timings = try tracing.chain(@order, @route())
-  turn = (tracing.slowest_turn(timings) + @write_offset).floor_mod(tracing.write_count(timings))
-  tracing.journey(timings, turn).in_first_pattern()
+  tracing.journey_from_slowest(try tracing.chain(@order, @route()), @write_offset)
 }
 
 pub fn App.step_write(edit self, steps: Int) {

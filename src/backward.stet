@@ -1,6 +1,6 @@
 // Finds the backward pairs: two routines in one lane, where the one that reads a value runs ahead
 // of the one that writes it, and so gets it a whole cycle late.
-import ./controller { Route, Routine }
+import ./controller { Lane, Route, Routine }
 import ./order { Order }
 import ./schedule
 import ./tracing
@@ -16,11 +16,19 @@ pub fn Pair.is_on(self, route: Route) -> Bool {
 }
 
 pub fn is_backward(order: Order, pair: Pair) -> Bool {
+  claim result
+    == (pair.reader.reads.has(pair.writer.writes)
+      and Lane.all.any(lane => is_ahead(order.routines(lane), pair.reader, pair.writer)))
+
   writer = order.place(pair.writer)
   reader = order.place(pair.reader)
   pair.writer.feeds(pair.reader)
     and writer.lane == reader.lane
     and reader.position < writer.position
+}
+
+spec fn is_ahead(routines: [Routine], first: Routine, second: Routine) -> Bool {
+  routines.find(first) is some(earlier) and routines.find(second) is some(later) and earlier < later
 }
 
 // Whether the routine at that step of the route is ahead of the one that it reads from.
@@ -31,6 +39,7 @@ pub fn is_late_at(order: Order, route: Route, step: Size) -> Bool {
 
 pub fn pairs(order: Order) -> List<Pair> {
   claim every pair: Pair { result.has(pair) == is_backward(order, pair) }
+  claim never panics
 
   candidates = Routine.all.flat_map(writer => Routine.all.map(reader => Pair { writer, reader }))
   prove every pair: Pair { candidates.has(pair) }

@@ -34,6 +34,14 @@ pub fn legs(order: Order, route: Route) -> List<Leg>? {
 
   timings = try tracing.chain(order, route)
   runs = tracing.longest_journey(timings).runs
+
+  // These steps say where the claims on each leg come from, which shortens the search.
+  prove runs.size == timings.size == route.routines.size
+  prove every step, routine in route.routines {
+    timings[step].lane == order.place(routine).lane
+      and runs[step].end - runs[step].start >= routine.cost
+  }
+
   var found = List<Leg>()
   for step, run in runs {
     invariant found.size == step

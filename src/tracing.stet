@@ -53,7 +53,7 @@ pub fn Journey.written_at(self) -> Int { @runs[@runs.size - 1].end }
 pub fn Journey.age(self) -> Int { @written_at() - @read_at() }
 
 // The same journey, moved by whole patterns so that its reading is taken in the first.
-pub fn Journey.in_first_pattern(self) -> Journey {
+fn Journey.in_first_pattern(self) -> Journey {
   shift = @read_at().floor_mod(pattern_length) - @read_at()
   Journey { runs: @runs.map(run => Run { start: run.start + shift, end: run.end + shift }) }
 }
@@ -62,20 +62,10 @@ pub fn Journey.in_first_pattern(self) -> Journey {
 pub fn journey(timings: Chain, turn: Int) -> Journey {
   require 0 <= turn < write_count(timings)
 
-  claim result.runs.size == timings.size
+  claim carries_a_reading(timings, result.runs)
   claim result.runs[0].start == sensor_read_at(timings, turn)
   claim result.runs[timings.size - 1].start == start_in(timings[timings.size - 1], turn)
   claim result.runs[timings.size - 1].end == end_in(timings[timings.size - 1], turn)
-
-  // Each run is one that its routine really makes.
-  claim every step, run in result.runs { is_run_of(timings[step], run) }
-
-  // Each run starts once its input is written, and before the next turn has written over it.
-  claim every step in 1..timings.size {
-    result.runs[step - 1].end
-      <= result.runs[step].start
-      < result.runs[step - 1].end + timings[step - 1].lane.period
-  }
 
   // Each routine and the wait before it take under a pattern each.
   claim every run in result.runs {
@@ -106,6 +96,16 @@ pub fn journey(timings: Chain, turn: Int) -> Journey {
   }
 
   Journey { runs }
+}
+
+// Each run is one that its routine really makes. It starts once its input is written, and before
+// the next turn has written over it.
+spec fn carries_a_reading(timings: [Timing], runs: [Run]) -> Bool {
+  runs.size == timings.size
+    and (every step, run in runs { is_run_of(timings[step], run) })
+    and every step in 1..timings.size {
+      runs[step - 1].end <= runs[step].start < runs[step - 1].end + timings[step - 1].lane.period
+    }
 }
 
 spec fn is_run_of(timing: Timing, run: Run) -> Bool {
@@ -160,6 +160,23 @@ pub fn longest_journey(timings: Chain) -> Journey {
   claim never panics
 
   journey(timings, slowest_turn(timings))
+}
+
+// The journey to the write of the output that's this many after the slowest, or before it. Its
+// reading is taken in the first pattern.
+pub fn journey_from_slowest(timings: Chain, writes: Int) -> Journey {
+  claim carries_a_reading(timings, result.runs)
+  claim 0 <= result.runs[0].start < pattern_length
+  claim result.age() == age_in(timings, slowest_turn(timings) + writes) by {
+    age_repeats(timings, slowest_turn(timings) + writes)
+  }
+
+  claim never panics
+  claim terminates
+
+  count = write_count(timings)
+  turn = (slowest_turn(timings) + writes.floor_mod(count)).floor_mod(count)
+  journey(timings, turn).in_first_pattern()
 }
 
 // The delay that's shown and saved, or none if the route passes through an overloaded lane.
