@@ -26,13 +26,48 @@ pub fn order_with(fast: [Routine], medium: [Routine]) -> Order {
 
 // Most random orders are overloaded, and have no delays to compare. This skips the moves that would
 // overload a lane.
-pub fn workable_order_after(moves: [Move]) -> Order {
+pub fn workable_order_after(moves: [Move]) -> Order { order_sparing(Lane.all, moves) }
+
+// Skips the moves that would overload one of these lanes.
+fn order_sparing(lanes: [Lane], moves: [Move]) -> Order {
   var order = Order.initial()
   for move in moves {
     var moved = order
     moved.move(move.routine, Place { lane: move.lane, position: move.position })
-    if not Lane.all.any(lane => schedule.is_overloaded(moved, lane)) { order = moved }
+    if not lanes.any(lane => schedule.is_overloaded(moved, lane)) { order = moved }
   }
 
   order
+}
+
+// One order that may have any overloads, one that has them only in the slower lanes, if at all, and
+// one in which every route has a delay.
+pub fn orders_after(moves: [Move]) -> List<Order> {
+  [order_after(moves), order_sparing([:fast], moves), workable_order_after(moves)]
+}
+
+pub fn slow_and_backward_order() -> Order {
+  var order = Order.initial()
+  for routine in Routine.all { order.move(routine, Place { lane: :slow, position: 0 }) }
+  order.move(:injector_drive, Place { lane: :slow, position: 0 })
+  order
+}
+
+// Random moves seldom reach these.
+pub fn extreme_orders() -> List<Order> {
+  [
+    // This has the widest figures.
+    slow_and_backward_order(),
+    // The 1 ms lane is empty, and a route of four routines runs with no waits.
+    order_with([], [:crank_decode, :air_model, :fuel_dose, :injector_drive]),
+    // The 1 ms lane leaves just 95 µs in each turn, so the slowest runs are drawn out the most.
+    order_with([:air_model, :throttle_drive, :spark_timing], []),
+    // Only the route from the crank to the spark stays clear of the overloaded lanes.
+    order_with([:spark_timing, :crank_decode, :air_model, :pedal_filter], [:lambda_control]),
+    // Only the slowest lane is overloaded.
+    order_with(
+      [:crank_decode, :knock_detect, :spark_timing, :air_model],
+      [:fuel_dose, :injector_drive],
+    ),
+  ]
 }

@@ -61,6 +61,10 @@ test "interruptions can overload a lane whose own load is small" {
   expect_same_as_processor(slow)
 }
 
+test "the extreme orders run as they do on the processor" {
+  expect_same_as_processor(each(samples.extreme_orders()))
+}
+
 test "any order runs as it does on a processor that's stepped by microseconds" (moves: List<Move>) {
   expect_same_as_processor(order_after(moves))
   expect_same_as_processor(workable_order_after(moves))

@@ -48,13 +48,15 @@ test "only the routes through an overloaded lane lose their delay" {
 }
 
 test "the delays are the same as a processor's, with everything slow and backward" {
-  var order = Order.initial()
-  for routine in controller.Routine.all { order.move(routine, Place { lane: :slow, position: 0 }) }
-  order.move(:injector_drive, Place { lane: :slow, position: 0 })
+  order = samples.slow_and_backward_order()
 
   // The sensor is read last in a turn of 7,020 µs, and the output is written first, three turns on.
   expect delay(order, route_from(:crank, :injector)) == 300_000 + 85 - (7_020 - 115)
   expect_same_as_processor(order)
+}
+
+test "the delays of the extreme orders are the same as a processor's" {
+  expect_same_as_processor(each(samples.extreme_orders()))
 }
 
 test "the delays of any order are the same as a processor's" (moves: List<Move>) {

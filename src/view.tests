@@ -1,41 +1,9 @@
-// A Session runs the view with no terminal.
-import extra/tui { Frame }
 import ./controller
 import ./order { Order }
-import ./samples { Move, order_after, order_with, workable_order_after }
+import ./samples { Move, order_after, order_with, orders_after, workable_order_after }
 import ./schedule
+import ./sitting { Sitting, down, left, right, up }
 import ./tracing
-
-const up = "\x1b[A"
-const down = "\x1b[B"
-const right = "\x1b[C"
-const left = "\x1b[D"
-
-// The program as someone at a terminal meets it.
-type Sitting { state: App, session: ui.Session }
-
-fn Sitting.new(order: Order = Order.initial(), size: (Int, Int) = (80, 24)) -> Sitting {
-  Sitting { state: App.new("lanes.json", order), session: ui.Session.new(size) }
-}
-
-fn Sitting.frame(edit self) -> Frame {
-  @session.render((edit provider) => with ui.View = edit provider {
-    show(edit @state, pretend_to_save)
-  })
-}
-
-fn pretend_to_save(edit state: App) -> Bool {
-  state.mark_saved()
-  true
-}
-
-// Returns the text on the screen after these keys.
-fn Sitting.press(edit self, keys: Str) -> Text {
-  @session.send_keys(keys)
-  @frame().text()
-}
-
-fn Sitting.selection(edit self) -> Text { ui.highlighted_text(@frame()) }
 
 test "each lane shows its load and when it ends" {
   var sitting = Sitting()
@@ -101,11 +69,12 @@ test "an overloaded lane is marked, and so are the lanes that it starves" {
 }
 
 test "each overloaded lane of any order is marked in its own panel" (moves: List<Move>) {
-  var sitting = Sitting(order_after(moves))
-  gauges = sitting.press("").lines()[2].split_text("││").list()
-  for lane in controller.Lane.all {
-    expect gauges[Int(lane)].contains("OVERLOADED")
-      == schedule.is_overloaded(sitting.state.order, lane)
+  for order in orders_after(moves) {
+    var sitting = Sitting(order)
+    gauges = sitting.press("").lines()[2].split_text("││").list()
+    for lane in controller.Lane.all {
+      expect gauges[Int(lane)].contains("OVERLOADED") == schedule.is_overloaded(order, lane)
+    }
   }
 }
 
@@ -147,13 +116,47 @@ test "Tab, Shift-Tab and the digits choose a route" {
 }
 
 test "any order's list shows each route's own delay, or that it has none" (moves: List<Move>) {
-  var sitting = Sitting(order_after(moves))
+  for order in orders_after(moves) {
+    var sitting = Sitting(order)
+    screen = sitting.press("")
+    for route in routes {
+      delay = tracing.delay(order, route)
+      expected = if delay is some(time) { time.with_commas() } else { "overloaded" }
+      expect figures_for(screen, route.title()) == expected
+    }
+  }
+}
+
+fn expect_changes(order: Order, saved: Order?) {
+  var sitting = Sitting(order)
+  sitting.state.saved = saved
   screen = sitting.press("")
   for route in routes {
-    delay = tracing.delay(sitting.state.order, route)
-    expected = if delay is some(time) { time.with_commas() } else { "overloaded" }
+    before = tracing.delay(saved else Order.initial(), route)
+    expected = match (tracing.delay(order, route), before) {
+      (none, _) => "overloaded"
+      (some(now), some(was)) if now > was => "{now.with_commas()} +{(now - was).with_commas()}"
+      (some(now), some(was)) if now < was => "{now.with_commas()} -{(was - now).with_commas()}"
+      (some(now), _) => now.with_commas()
+    }
+
     expect figures_for(screen, route.title()) == expected
   }
+}
+
+test "any order's changes are from the saved order, or else from the built-in one" (
+  moves: List<Move>,
+  saved_moves: List<Move>,
+) {
+  saved_orders = orders_after(saved_moves)
+  for order in orders_after(moves) {
+    expect_changes(order, none)
+    for saved in saved_orders { expect_changes(order, saved) }
+  }
+}
+
+test "the changes between the extreme orders are shown in full" {
+  expect_changes(each(samples.extreme_orders()), each(samples.extreme_orders()))
 }
 
 test "a backward pair is marked and explained until it's mended" {
@@ -238,16 +241,6 @@ test "any route's timeline has a run for each of its routines" (
   for routine in routes[index].routines {
     expect lines.any(line => line.starts_with("│ {routine.title}") and line.contains("█"))
   }
-}
-
-// Returns the text on the screen after that much time.
-fn Sitting.wait(edit self, time: Duration) -> Text {
-  for _ in 0..time.ms() / playback.tick.ms() {
-    @session.advance(playback.tick)
-    _ = @frame()
-  }
-
-  @frame().text()
 }
 
 test "p plays a reading through to the output, and pauses it" {

@@ -1,0 +1,48 @@
+// Runs the view with no terminal, for the tests of what's on the screen.
+import extra/term_ui as ui
+import extra/tui { Frame }
+import ./app { App }
+import ./order { Order }
+import ./playback
+import ./view
+
+pub const up = "\x1b[A"
+pub const down = "\x1b[B"
+pub const right = "\x1b[C"
+pub const left = "\x1b[D"
+
+// The program as someone at a terminal meets it.
+pub data Sitting { state: App, session: ui.Session }
+
+pub fn Sitting.new(order: Order = Order.initial(), size: (Int, Int) = (80, 24)) -> Sitting {
+  Sitting { state: App.new("lanes.json", order), session: ui.Session.new(size) }
+}
+
+pub fn Sitting.frame(edit self) -> Frame {
+  @session.render((edit provider) => with ui.View = edit provider {
+    view.show(edit @state, pretend_to_save)
+  })
+}
+
+fn pretend_to_save(edit state: App) -> Bool {
+  state.mark_saved()
+  true
+}
+
+// Returns the text on the screen after these keys.
+pub fn Sitting.press(edit self, keys: Str) -> Text {
+  @session.send_keys(keys)
+  @frame().text()
+}
+
+pub fn Sitting.selection(edit self) -> Text { ui.highlighted_text(@frame()) }
+
+// Returns the text on the screen after that much time.
+pub fn Sitting.wait(edit self, time: Duration) -> Text {
+  for _ in 0..time.ms() / playback.tick.ms() {
+    @session.advance(playback.tick)
+    _ = @frame()
+  }
+
+  @frame().text()
+}
