@@ -52,19 +52,44 @@ pub fn record(order: Order, length: Int) -> Recording {
   recording
 }
 
-// Passes the time of each reading along a route, as its routines start and end. Returns the age of
-// the reading at each write of the output that has one.
-pub fn Recording.ages(self, route: [Routine]) -> List<Int> {
-  // For each routine of the route, when each of its values was written, and when it was sensed.
-  var written = List.filled(route.size, List<(Int, Int)>())
+// The runs that carried one reading from its sensor to a write of the output.
+pub data Trail { runs: List<Execution> }
+
+pub fn Trail.read_at(self) -> Int { @runs[0].start }
+pub fn Trail.written_at(self) -> Int { @runs[@runs.size - 1].end }
+pub fn Trail.age(self) -> Int { @written_at() - @read_at() }
+
+// Whether the run at that step got its input from its own lane, but from an earlier turn.
+pub fn Trail.is_late_at(self, order: Order, step: Int) -> Bool {
+  if step == 0 { return false }
+  (writer, reader) = (@runs[step - 1], @runs[step])
+  lane = order.place(reader.routine).lane
+  order.routines(lane).has(writer.routine)
+    and writer.start / lane.period < reader.start / lane.period
+}
+
+// Passes each reading along a route, as its routines start and end. Returns the trail behind each
+// write of the output that has one, in order.
+pub fn Recording.trails(self, route: [Routine]) -> List<Trail> {
+  // For each routine of the route, the trail behind each of the values that it wrote.
+  var written = List.filled(route.size, List<Trail>())
   for run in @executions {
     step = route.find(run.routine) else continue
     if step == 0 {
-      written[0].push((run.end, run.start))
-    } else if written[step - 1].last_where(value => value.0 <= run.start) is some((_, sensed)) {
-      written[step].push((run.end, sensed))
+      written[0].push(Trail { runs: [run] })
+    } else if written[step - 1].last_where(trail => trail.written_at() <= run.start) is some(seen) {
+      written[step].push(Trail { runs: seen.runs + [run] })
     }
   }
 
-  written[route.size - 1].map(((end, sensed)) => end - sensed)
+  written[route.size - 1]
+}
+
+// The age of the reading at each write of the output that has one.
+pub fn Recording.ages(self, route: [Routine]) -> List<Int> {
+  @trails(route).map(trail => trail.age())
+}
+
+pub fn Recording.is_late_on(self, order: Order, route: [Routine]) -> Bool {
+  route.any(routine => @late_lanes.has(order.place(routine).lane))
 }

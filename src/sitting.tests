@@ -46,3 +46,16 @@ pub fn Sitting.wait(edit self, time: Duration) -> Text {
 
   @frame().text()
 }
+
+// The lines inside the panel whose title begins with that text, without its border.
+pub fn panel(screen: Str, title: Str) -> List<Text> {
+  lines = screen.lines()
+  top = lines.find_where(line => line.contains("╭ {title}")) else panic("there's no {title} panel")
+  panels_to_the_left = lines[top].cut_text("╭ {title}").0.count("╭")
+  height = lines[top..].find_where(line => line.starts_with("╰")) else panic("it has no bottom")
+  lines[top + 1..top + height].map(line => {
+    copy line.split_text("│").list()[2 * panels_to_the_left + 1]
+  })
+}
+
+pub fn single_spaced(line: Str) -> Text { line.words().list().join(" ") }

@@ -12,7 +12,7 @@ fn route_from(sensor: Value, output: Value) -> Route {
 fn expect_same_as_processor(order: Order) {
   recording = processor.record(order, 500_000)
   for route in routes {
-    is_late = route.routines.any(routine => recording.late_lanes.has(order.place(routine).lane))
+    is_late = recording.is_late_on(order, route.routines)
     expected = if is_late { none } else { recording.ages(route.routines).max() }
     expect delay(order, route) == expected
   }

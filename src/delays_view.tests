@@ -1,0 +1,82 @@
+// Compares the breakdown and the backward pairs on the screen with the processor model.
+import ./controller { Lane, Routine }
+import ./order { Order }
+import ./processor { Trail }
+import ./samples { Move, extreme_orders, orders_after }
+import ./sitting { Sitting, panel, single_spaced }
+
+// The rows that a breakdown of this trail would have.
+fn rows_for(order: Order, trail: Trail) -> List<Text> {
+  var rows: List<Text> = ["lane waits runs"]
+  for step, run in trail.runs {
+    mark = if trail.is_late_at(order, step) { "▼" } else { "" }
+    lane = order.place(run.routine).lane
+    wait = if step == 0 { "" } else { " {(run.start - trail.runs[step - 1].end).with_commas()}" }
+    length = (run.end - run.start).with_commas()
+    rows.push("{mark}{run.routine.title} {lane.title}{wait} {length}")
+  }
+
+  rows + ["The reading is {trail.age().with_commas()} µs old."]
+}
+
+fn expect_breakdowns(order: Order) {
+  recording = processor.record(order, 500_000)
+  var sitting = Sitting(order)
+  for index, route in routes {
+    screen = sitting.press("{index + 1}")
+    lines = panel(screen, "{route.title()} at its slowest").map(line => single_spaced(line))
+    shown = lines.filter(line => not line.is_empty())
+    if recording.is_late_on(order, route.routines) {
+      expect shown.join(" ") == look.no_delay
+      continue
+    }
+
+    // Several readings may be equally old, and any of them will do.
+    trails = recording.trails(route.routines)
+    longest = trails.map(trail => trail.age()).max() else panic("no reading got through")
+    slowest = trails.filter(trail => trail.age() == longest)
+    expect slowest.map(trail => rows_for(order, trail)).has(shown)
+
+    listed = panel(screen, "Longest delay")[index]
+    expect listed.words().has(longest.with_commas())
+    expect listed.contains("▼") == shown.any(row => row.starts_with("▼"))
+  }
+}
+
+test "any order's breakdowns are of the oldest readings that the processor carries" (
+  moves: List<Move>,
+) {
+  set_time_limit(120s)
+  for order in orders_after(moves) { expect_breakdowns(order) }
+}
+
+test "so are the extreme orders' breakdowns" { expect_breakdowns(each(extreme_orders())) }
+
+test "the pair that's explained is a backward one, and all of them are counted" (
+  moves: List<Move>,
+  selected: Routine,
+) {
+  for order in orders_after(moves) {
+    var explanations = List<Text>(), of_selected = List<Text>()
+    for lane in Lane.all {
+      routines = order.routines(lane)
+      for at, reader in routines {
+        for writer in routines[at + 1..].filter(later => reader.reads.has(later.writes)) {
+          explanation = "{reader.title} runs before {writer.title}, so it gets the "
+            + "{writer.writes.title} a whole cycle of {lane.period.with_commas()} µs late."
+          explanations.push(explanation)
+          if selected == reader or selected == writer { of_selected.push(explanation) }
+        }
+      }
+    }
+
+    var sitting = Sitting(order)
+    sitting.state.selected = selected
+    screen = sitting.press("").lines().map(line => single_spaced(line)).join(" ")
+    expect screen.contains("No backward pairs.") == explanations.is_empty()
+    if explanations.is_empty() { continue }
+
+    allowed = if of_selected.is_empty() { explanations } else { of_selected }
+    expect allowed.any(text => screen.contains(" of {explanations.size}: {text}"))
+  }
+}
