@@ -1,0 +1,146 @@
+// Compares every cell of the timeline with what the processor model did in that column's time.
+import ./controller { Route, routes }
+import ./processor { Execution, Recording, Trail }
+import ./samples { Move, extreme_orders, orders_after }
+import ./sitting { Sitting, panel }
+
+// At 80 columns, the coarsest axis ends at 620 ms.
+const recording_length = 700_000
+
+// The microseconds that one column of the screen stands for.
+data Span { from: Int, to: Int }
+
+fn Span.has(self, moment: Int) -> Bool { @from <= moment < @to }
+fn Span.overlaps(self, run: Execution) -> Bool { run.start < @to and @from < run.end }
+
+// Reads the axis as the engineer would, from its labels.
+fn spans_of(axis_row: Str) -> List<Span> {
+  cells = axis_row.char_list()[label_width..]
+  ticks = axis_row.split_text("▏").list()[1..].map(label => {
+    ms = label.trim().trim_suffix(" ms").to_float() else panic("a label isn't a time")
+    (ms * 1_000.0).round().to_int() else panic("a label is out of range")
+  })
+
+  scale = (ticks[1] - ticks[0]) / 10
+  for at, tick in ticks {
+    expect cells[10 * at] == '▏' and tick == ticks[0] + 10 * at * scale
+  }
+
+  List.filled_by(cells.size, column => {
+    Span { from: ticks[0] + column * scale, to: ticks[0] + (column + 1) * scale }
+  })
+}
+
+fn lane_cell(recording: Recording, lane: Lane, span: Span) -> Str {
+  used = recording.owners[span.from..span.to].count(owner => owner == lane)
+  [" ", "▁", "▂", "▃", "▄", "▅", "▆", "▇", "█"][(8 * used).ceil_div(span.to - span.from)]
+}
+
+fn step_cell(order: Order, trail: Trail, step: Int, all_runs: [Execution], span: Span) -> Str {
+  run = trail.runs[step]
+  if span.overlaps(run) { return "█" }
+
+  if trail.runs.get(step + 1) is some(next) and run.end <= span.from <= next.start {
+    if trail.is_late_at(order, step + 1) {
+      return if span.has(next.start) { "╗" } else { "═" }
+    }
+
+    return if span.has(next.start) { "╮" } else { "─" }
+  }
+
+  if all_runs.any(other => span.overlaps(other)) { "░" } else { " " }
+}
+
+fn expect_drawn(screen: Str, order: Order, recording: Recording, route: Route, trail: Trail) {
+  rows = panel(screen, "{route.title()} on the timeline")
+  spans = spans_of(rows[0])
+  expect spans[0].from <= trail.read_at() and trail.written_at() <= spans[spans.size - 1].to
+
+  for at, lane in Lane.all {
+    cells = spans.map(span => lane_cell(recording, lane, span))
+    expect rows[1 + at] == " {lane.title} lane".pad_end(label_width) + cells.join("")
+  }
+
+  for step, routine in route.routines {
+    all_runs = recording.executions.filter(run => run.routine == routine)
+    cells = spans.map(span => step_cell(order, trail, step, all_runs, span))
+    expect rows[4 + step] == " {routine.title}".pad_end(label_width) + cells.join("")
+  }
+}
+
+fn summary_of(trail: Trail) -> Text {
+  "Read at {trail.read_at().with_commas()} µs, and {trail.age().with_commas()} µs old at the output"
+}
+
+// Checks the timeline of the slowest write, and then of the one that's `writes` later.
+fn expect_timeline(order: Order, recording: Recording, index: Int, writes: Int) {
+  route = routes[index]
+  var sitting = Sitting(order)
+  screen = sitting.press("t{index + 1}")
+  if recording.is_late_on(order, route.routines) {
+    expect screen.contains(look.no_delay) and not screen.contains("Read at")
+    return
+  }
+
+  trails = recording.trails(route.routines).filter(trail => trail.read_at() < 100_000)
+  longest = trails.map(trail => trail.age()).max()
+  slowest = trails.find_where(trail => screen.contains(summary_of(trail)))
+    else panic("the processor carries no such reading:\n{screen}")
+  expect longest == trails[slowest].age() and screen.contains("which is the longest")
+  expect_drawn(screen, order, recording, route, trails[slowest])
+
+  key = if writes < 0 { "," } else { "." }
+  stepped = sitting.press(key.repeat(writes.abs()))
+  trail = trails[(slowest + writes).floor_mod(trails.size)]
+  expect stepped.contains(summary_of(trail))
+  expect stepped.contains("which is the longest") == (longest == trail.age())
+  expect_drawn(stepped, order, recording, route, trail)
+  expect_playback(edit sitting, order, trail)
+}
+
+// Playback passes through each run and wait of the trail, and ends at the output.
+fn expect_playback(edit sitting: Sitting, order: Order, trail: Trail) {
+  var stages = List<(Int, Int, Text)>()
+  for step, run in trail.runs {
+    stages.push((step, run.start, "{run.routine.title} is working out"))
+    next = trail.runs.get(step + 1) else break
+    if trail.is_late_at(order, step + 1) and next.start > run.end {
+      stages.push((step, run.end, "{next.routine.title} has already run"))
+    } else if next.start > run.end {
+      stages.push((step, run.end, "the {run.routine.writes.title} waits for {next.routine.title}."))
+    }
+  }
+
+  _ = sitting.press("p")
+  for (step, start, activity) in stages {
+    screen = sitting.press("")
+    expect screen.contains(" {(start - trail.read_at()).with_commas()} µs old: {activity}")
+
+    rows = panel(screen, sitting.state.route().title())
+    column = spans_of(rows[0]).find_where(span => span.has(start))
+    expect rows[4 + step].char_list()[label_width..].find('●') == column
+    for _ in 0..30 { sitting.state.advance_playback() }
+  }
+
+  expect sitting.press("").contains(summary_of(trail))
+}
+
+// The output is written at most 100 times in a pattern, so this can go all the way round.
+type Writes = Int where -101 <= it <= 101
+
+test "any order's timeline shows a reading that the processor really carries" (
+  moves: List<Move>,
+  index: app.RouteIndex,
+  writes: Writes,
+) {
+  set_time_limit(120s)
+  for order in orders_after(moves) {
+    expect_timeline(order, processor.record(order, recording_length), index, writes)
+  }
+}
+
+test "so does the timeline of each route of the extreme orders" {
+  order = each(extreme_orders())
+  recording = processor.record(order, recording_length)
+  for index in 0..routes.size { expect_timeline(order, recording, index, -1) }
+}
