@@ -7,6 +7,8 @@ import ./report
 pub type Document { path: Path, contents: List<u8>? }
 
 pub fn Document.open(path: Path) -> Document {
+  claim never uses files except [io.read]
+
   contents = io.read(path) catch io.Error { reason: :missing, .. } {
     return Document { path, contents: none }
   }
@@ -21,6 +23,9 @@ pub data ChangedElsewhere {}
 // If something else has written the file since it was last seen, this fails once, so that the
 // engineer can be warned. Saving again then replaces it.
 pub fn Document.save(edit self, order: Order) {
+  claim never uses files except [io.update]
+  claim if succeeds { io.update returned _ }
+
   encoded = report.encode(order).into_bytes()
   path = copy @path
   io.update(path, wait: 2s, found => {

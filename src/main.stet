@@ -10,6 +10,9 @@ import ./app { App }
 import ./document { ChangedElsewhere, Document }
 import ./view
 
+// So every write is a whole save, which first looks for someone else's change.
+claim never uses files except [Document.open, Document.save]
+
 // Shows how old a sensor reading is by the time it affects an output.
 data Options {
   file: cli.File?,  // where the order is saved (lanes.json by default)
@@ -24,6 +27,11 @@ type State { app: App, document: Document }
 
 // Returns whether the order was saved. If it wasn't, the screen says why.
 fn save(edit app: App, edit file: Document) -> Bool {
+  // The screen says "saved", and quitting stops asking, only once the file has been written.
+  claim if result { Document.save returned _ }
+  claim app.saved == if result { some(app.order) } else { old app.saved }
+  claim app.order == old app.order
+
   file.save(app.order) catch e {
     app.warning = match e {
       ChangedElsewhere(_) => "Not saved: something else changed the file. Press s to replace it."

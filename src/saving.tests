@@ -112,3 +112,37 @@ test "a file that isn't a saved order is refused, and left alone" with scenarios
     expect read_file("lanes.json") == "shopping list"
   })
 }
+
+test "a file that was edited wrongly is refused with the reason" with scenarios {
+  scenarios.run(main.main, autostart: false, () => {
+    saved = report.encode(Order.initial())
+    for (edited, reason) in [
+      (saved.replace(`"heat_model",`, ""), `"heat_model" has to be listed exactly once`),
+      (saved.replace(`"period_us": 1000,`, `"period_us": 500,`), "periods have to be 1000, 10000"),
+    ] {
+      write_file("lanes.json", edited)
+      result = run_command("")
+      expect result.exit_code == 1 and result.stderr.contains(reason)
+      expect read_file("lanes.json") == edited
+    }
+  })
+}
+
+test "a file that can't be read isn't taken for a missing one" with scenarios {
+  scenarios.run(main.main, autostart: false, () => {
+    write_file("orders/mine.json", report.encode(Order.initial()))
+    result = run_command("orders")
+    expect result.exit_code == 1 and result.stderr.contains("folder")
+  })
+}
+
+test "Ctrl-C drops the moves since the last save" with scenarios {
+  scenarios.run(main.main, autostart: false, () => {
+    program = start()
+    press(program, mend_the_pair + "s", "· saved")
+    press(program, "u", "· changed")
+    program.type_text("\x03")
+    expect program.wait_for_exit(5s) == 130
+    expect read_file("lanes.json") == report.encode(mended_order())
+  })
+}
