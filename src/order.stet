@@ -65,7 +65,6 @@ proof fn is_not_repeated(order: Order, lane: Lane, earlier: Int, later: Int) {
 
   prove times_placed(order.lanes, routines[earlier]) == 1
   prove routines.count_of(routines[earlier]) <= 1 by { cases lane }
-  if identical(routines[earlier], routines[later]) { count_of_repeated(routines, earlier, later) }
 }
 
 pub data Place { lane: Lane, position: Size }

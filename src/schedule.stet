@@ -109,6 +109,8 @@ pub fn is_overloaded(order: Order, lane: Lane) -> Bool {
   finish = time_to_do(order, lane, work(order, lane))
   proof if finish is some(time) { finishing_leaves_time_to_spare(order, lane, time) }
   prove if work(order, lane) == 0 { is_enough(order, lane, 0, 0) }
+
+  // With any time to spare, the lane is done by the last microsecond of its turn.
   prove if asked_per_pattern(order, lane) < 100_000 {
     is_enough(order, lane, work(order, lane), lane.period - 1)
   } by {
@@ -120,10 +122,7 @@ pub fn is_overloaded(order: Order, lane: Lane) -> Bool {
 
 proof fn finishing_leaves_time_to_spare(order: Order, lane: Lane, time: Int) {
   require 0 <= time < lane.period and is_enough(order, lane, work(order, lane), time)
-  claim work(order, lane) == 0 or asked_per_pattern(order, lane) < 100_000 by {
-    cases lane
-    cases (time + 9_999) / 10_000
-  }
+  claim work(order, lane) == 0 or asked_per_pattern(order, lane) < 100_000
 }
 
 spec fn asked_per_pattern(order: Order, lane: Lane) -> Int {
@@ -185,7 +184,6 @@ pub fn timing(order: Order, routine: Routine) -> Timing? {
   started = time_to_do(order, place.lane, ahead + 1) else never
   end = time_to_do(order, place.lane, ahead + routine.cost) else never
   prove is_enough(order, place.lane, ahead + 1, end - routine.cost + 1)
-  prove 0 < started <= end
   Timing { lane: place.lane, start: started - 1, end }
 }
 

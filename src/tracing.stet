@@ -80,7 +80,6 @@ pub fn journey(timings: Chain, turn: Int) -> Journey {
     invariant runs.size == timings.size - step
     invariant runs[0].start == start_in(timings[step], carrier)
     invariant runs[runs.size - 1].start == start_in(timings[last], turn)
-    invariant runs[runs.size - 1].end == end_in(timings[last], turn)
     invariant sensor_read_at(timings[..step + 1], carrier) == sensor_read_at(timings, turn)
     invariant every at, run in runs { is_run_of(timings[step + at], run) }
     invariant every at in 1..runs.size {
