@@ -36,23 +36,46 @@ it ends, its backward pairs, and the longest delay to each output that it writes
 
 ## What's proved
 
-These hold for every order. They're about the answers that are given, and don't rule out a panic.
+These hold for every order.
 
+- Every order gets an answer. Working out its loads, overloads, timings, delays, breakdowns, backward
+  pairs and the reading that the timeline follows never panics. Nor does moving a routine, making
+  the text of a file, or reading an order from any bytes at all.
 - Along a traced route, each routine uses the newest value that was written before it started.
 - No write of an output, in any turn, uses a reading older than the route's delay, and one write in
-  the pattern uses a reading just that old.
-- A lane is overloaded exactly when it can't finish before its next turn, counting interruptions.
-- Each routine starts and ends as early as its lane's order and the faster lanes allow, and a lane
-  runs its routines one at a time, in order.
-- The list of backward pairs is complete. In a lane that isn't overloaded, each of them gets the value
-  of exactly one cycle before, and every other reader in its writer's lane gets the same cycle's.
+  the pattern uses a reading just that old. A route has no delay only if it passes through an
+  overloaded lane.
+- A breakdown lists the route's routines with their lanes, and its waits and runs add up to the
+  delay. No run is shorter than its routine's cost, and no wait lasts until the value is written over.
+- The reading that the timeline follows is carried by runs that its routines really make, and is as
+  old as the chosen write's.
+- A lane's load is its routines' costs over its period. It's overloaded exactly when it can't finish
+  before its next turn, counting interruptions.
+- Each routine and each lane ends as early as the order and the faster lanes allow. A lane runs its
+  routines one at a time, in order, and each starts as early as it can.
+- The list of backward pairs has every one, and nothing else. In a lane that isn't overloaded, each of
+  them gets the value of exactly one cycle before, and every other reader in its writer's lane gets
+  the same cycle's.
 - Every routine is in exactly one place, even in an order that was read from an edited file, and
   moving one keeps the order of the others.
+- The text of a saved file gives each lane its own routines, load, overload mark, end and backward
+  pairs, and the delays of just the routes whose output it writes. It reads back as the same order.
+- Files are only written by a save, and a save that fails doesn't mark the order as saved.
+
+The proofs stop at the figures and at the file's text. They take the routes as given, and don't cover
+drawing, which could still panic, or what the disk does.
 
 ## What's only tested
 
-- That those rules add up to a real processor. Timings, overloads and delays of generated orders are
-  compared with a model that steps through every microsecond.
+Most of these use generated orders, with and without overloads, and a few extreme ones.
+
+- That those rules add up to a real processor. Timings, overloads and delays are compared with a model
+  that steps through every microsecond.
+- That the screen shows the right figures. When each lane ends, each wait and run of a breakdown,
+  every cell of the timeline and each stage of its playback are compared with the same model, at 80
+  columns. The loads, the changes in the delays and the marks of backward pairs are worked out again
+  from the order. Colors aren't tested.
 - Finding the routes from sensors to outputs.
-- The keys, and all that's drawn, including that the screen shows the figures above.
-- Saving and opening, including a crash or a power cut during a save, and two copies saving at once.
+- The keys. Selecting, moving, undoing, saving and quitting are compared with a plain model.
+- That the file's text gets to the disk and back, including a crash or a power cut during a save, and
+  two copies saving at once.
