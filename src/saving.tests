@@ -1,7 +1,7 @@
 // These tests run the real main on a simulated machine, with its own disk and terminals.
 import extra/tui
 import server/scenarios {
-  HostProcess, becomes_true, read_file, run_command, start_command, write_file,
+  HostProcess, becomes_true, main_host, read_file, run_command, start_command, write_file,
 }
 import ./main
 import ./order { Order, Place }
@@ -81,6 +81,20 @@ test "one copy doesn't replace what another has saved without a warning" with sc
   })
 }
 
+test "once a save is refused, the order isn't called saved, and q asks" with scenarios {
+  scenarios.run(main.main, autostart: false, () => {
+    program = start()
+    press(program, mend_the_pair + "s", "· saved")
+    write_file("lanes.json", report.encode(Order.initial()))
+    press(program, "s", "something else changed the file")
+    expect not screen(program).contains("· saved")
+
+    press(program, "q", "before quitting?")
+    quit(program, "s")
+    expect read_file("lanes.json") == report.encode(mended_order())
+  })
+}
+
 test "of two copies that save at the same time, just one succeeds" with scenarios {
   scenarios.run(main.main, autostart: false, () => {
     copies = [start(), start()]
@@ -101,6 +115,27 @@ test "a save that fails says why, and doesn't quit" with scenarios {
     press(program, "u", "Backward pair 1 of 1")
     expect not screen(program).contains("Not saved")
     quit(program)
+  })
+}
+
+// The new file takes the old one's place, and then the disk can't sync its folder.
+fn fail_to_save_at_the_last_step(program: HostProcess) {
+  main_host().edit_disk(disk => disk.syncs_before_failure = 1)
+  press(program, "s", "Not saved")
+  main_host().edit_disk(disk => disk.syncs_before_failure = none)
+}
+
+test "once a save has failed, the earlier order isn't called saved, and q asks" with scenarios {
+  scenarios.run(main.main, autostart: false, () => {
+    program = start()
+    press(program, "s", "· saved")
+    press(program, mend_the_pair, "· changed")
+    fail_to_save_at_the_last_step(program)
+    expect read_file("lanes.json") == report.encode(mended_order())
+
+    press(program, "u", "Backward pair 1 of 1")
+    expect not screen(program).contains("· saved")
+    press(program, "q", "before quitting?")
   })
 }
 
