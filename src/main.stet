@@ -28,7 +28,8 @@ type State { app: App, document: Document }
 // Returns whether the order was saved. If it wasn't, the screen says why.
 fn save(edit app: App, edit file: Document) -> Bool {
   // The screen says "saved", and quitting stops asking, only once the file has been written.
-  claim if result { Document.save returned _ }
+  claim if result { Document.save(order: old app.order) returned _ }
+  claim app.has_changes() == not result
   claim app.saved == if result { some(app.order) } else { old app.saved }
   claim app.order == old app.order
 
