@@ -21,6 +21,8 @@
 4. Every backward pair is pointed out, and each really costs its value one whole cycle.
 5. Moving a routine never loses one, doubles one or disturbs the order of the others.
 6. A saved file opens to the order that was saved, and its delays and loads are that order's.
+7. An order is called saved, and `q` doesn't ask, only if the next start would show it. The program
+   looks at the file only when it starts or saves, so a later change by something else isn't seen.
 
 ## Other rules
 
@@ -37,5 +39,7 @@
 - Nothing is saved unless the engineer asks. Ctrl-C (exit code 130) or a signal drops unsaved moves.
 - If something else has changed the file, the first save is refused with a warning, and the next
   replaces it. A save that fails says why, and the program stays open.
+- After a save that fails or is refused, the file may hold anything. So no order counts as saved, even
+  one that's undone to, until a save succeeds.
 - Only the order is read from a file, and its figures are worked out again. A file that isn't a saved
   order, has an unknown field or doesn't list each routine once is refused, with exit code 1.

@@ -25,7 +25,7 @@ Space and Down to put Throttle drive after Torque demand, and it takes 1,365 µs
 | `,` and `.` | Trace an earlier or a later write of the output |
 | `u` | Undo a move |
 | `s` | Save |
-| `q` | Quit, and ask first if the order has changed |
+| `q` | Quit, and ask first if the order has changed or its save failed |
 
 In a backward pair, ▼ marks the reader and ▲ the writer, and ◆ is a routine that's both. On the
 timeline, █ is a run that carries the reading, ░ is another run of that routine, and a line is a
@@ -60,7 +60,7 @@ These hold for every order.
   moving one keeps the order of the others.
 - The text of a saved file gives each lane its own routines, load, overload mark, end and backward
   pairs, and the delays of just the routes whose output it writes. It reads back as the same order.
-- Files are only written by a save, and a save that fails doesn't mark the order as saved.
+- Files are only written by a save, and after a save the order counts as saved only if it succeeded.
 
 The proofs stop at the figures and at the file's text. They take the routes as given, and don't cover
 drawing, which could still panic, or what the disk does.
@@ -79,3 +79,5 @@ Most of these use generated orders, with and without overloads, and a few extrem
 - The keys. Selecting, moving, undoing, saving and quitting are compared with a plain model.
 - That the file's text gets to the disk and back, including a crash or a power cut during a save, and
   two copies saving at once.
+- That the title and `q` tell the truth about the file, after any mix of moves, undos, failed saves and
+  writes by something else.

@@ -10,11 +10,15 @@ pub type RouteIndex = Int where 0 <= it < routes.size
 
 pub type Playback = stopped | playing(ticks: Size) | paused(ticks: Size)
 
+// What's known of the file. A save that fails may already have replaced it.
+pub type FileState = as_saved | unknown
+
 pub data App {
   order: Order,
   file_name: Text,
-  // What the file holds, or none if there's no file yet.
+  // The order that was last opened or saved, or none if there's no file yet.
   saved: Order?,
+  file_state: FileState = :as_saved,
   selected: Routine = :throttle_drive,
   // While the selected routine is held, the arrows move it, and not the selection.
   is_holding: Bool = false,
@@ -36,12 +40,13 @@ pub fn App.new(file_name: Str, saved: Order?) -> App {
   App { order: saved else Order.initial(), file_name, saved }
 }
 
-// The order that the next start would show. Each delay is shown with its change from this one.
+// Each delay is shown with its change from this order.
 pub fn App.baseline(self) -> Order { @saved else Order.initial() }
 
-pub fn App.has_changes(self) -> Bool { @order != @baseline() }
+// Whether the next start might not show this order.
+pub fn App.needs_saving(self) -> Bool { @order != @baseline() or @file_state is not :as_saved }
 
-pub fn App.mark_saved(edit self) { @saved = @order }
+pub fn App.mark_saved(edit self) { (@saved, @file_state) = (@order, :as_saved) }
 
 pub fn App.route(self) -> read Route { routes[@route_index] }
 

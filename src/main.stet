@@ -29,11 +29,12 @@ type State { app: App, document: Document }
 fn save(edit app: App, edit file: Document) -> Bool {
   // The screen says "saved", and quitting stops asking, only once the file has been written.
   claim if result { Document.save(order: old app.order) returned _ }
-  claim app.has_changes() == not result
+  claim app.needs_saving() == not result
   claim app.saved == if result { some(app.order) } else { old app.saved }
   claim app.order == old app.order
 
   file.save(app.order) catch e {
+    app.file_state = :unknown
     app.warning = match e {
       ChangedElsewhere(_) => "Not saved: something else changed the file. Press s to replace it."
       io.Error(problem) => "Not saved: {problem}"

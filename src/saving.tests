@@ -114,7 +114,8 @@ test "a save that fails says why, and doesn't quit" with scenarios {
     press(program, mend_the_pair + "qs", "Not saved")
     press(program, "u", "Backward pair 1 of 1")
     expect not screen(program).contains("Not saved")
-    quit(program)
+    press(program, "q", "before quitting?")
+    quit(program, "d")
   })
 }
 

@@ -31,7 +31,7 @@ pub fn show(edit state: App, save: fn(edit App) -> Bool) {
   })
 
   if ui.is_pressed(:char('q')) {
-    if state.has_changes() { state.is_confirming_quit = true } else { ui.quit() }
+    if state.needs_saving() { state.is_confirming_quit = true } else { ui.quit() }
   }
 
   if state.playback is :playing(_) and ui.every("play", playback.tick) { state.advance_playback() }
@@ -47,7 +47,9 @@ fn panels(state: App, has_room_for_both: Bool) {
 }
 
 fn title_bar(state: App) {
-  (status, style) = if state.has_changes() {
+  (status, style) = if state.file_state is :unknown {
+    ("not saved", alarm)
+  } else if state.needs_saving() {
     ("changed", caution)
   } else if state.saved is none {
     ("not saved yet", faint)
