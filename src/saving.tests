@@ -95,6 +95,19 @@ test "once a save is refused, the order isn't called saved, and q asks" with sce
   })
 }
 
+test "the question at q warns that saving would replace someone else's file" with scenarios {
+  scenarios.run(main.main, autostart: false, () => {
+    program = start()
+    write_file("lanes.json", "shopping list")
+
+    // These are typed together, so the refusal is gone before it can be read.
+    press(program, mend_the_pair + "sq", "before quitting?")
+    expect screen(program).contains("Saving replaces it")
+    quit(program, "d")
+    expect read_file("lanes.json") == "shopping list"
+  })
+}
+
 test "of two copies that save at the same time, just one succeeds" with scenarios {
   scenarios.run(main.main, autostart: false, () => {
     copies = [start(), start()]
