@@ -123,3 +123,29 @@ test "an order is called saved, and q doesn't ask, only if the next start would 
     expect order_at_next_start() == desk.state.app.order
   }
 }
+
+test "what something else wrote is replaced only from a screen that warns of it" (
+  steps: Steps,
+  is_small_at_the_end: Bool,
+) {
+  run_as_written()  // As above.
+  var desk = Desk(), screen = desk.press(""), theirs: List<u8>? = none
+  for step in steps {
+    is_warned = screen.contains("replace")
+    screen = desk.take_step(step)
+    if step is :write_elsewhere(_) {
+      theirs = io.read("lanes.json")
+    } else if theirs is not none and theirs != io.read("lanes.json") {
+      expect is_warned
+      theirs = none
+    }
+  }
+
+  if is_small_at_the_end { desk.session.resize((60, 15)) }
+  question = desk.press("q")
+  if desk.session.has_quit() { return }
+  _ = desk.press("s")
+  if theirs is not none and theirs != io.read("lanes.json") {
+    expect question.contains("Saving replaces it")
+  }
+}
