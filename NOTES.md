@@ -38,7 +38,8 @@
 - A delay's change is from the saved order, or from the built-in one until there's a file.
 - Nothing is saved unless the engineer asks. Ctrl-C (exit code 130) or a signal drops unsaved moves.
 - If something else has changed the file, the first save is refused with a warning, and the next
-  replaces it. A save that fails says why, and the program stays open.
+  replaces it. Until then the title, and the question at `q`, keep that warning in sight.
+- A save that fails says why, and the program stays open.
 - After a save that fails or is refused, the file may hold anything. So no order counts as saved, even
   one that's undone to, until a save succeeds.
 - Only the order is read from a file, and its figures are worked out again. A file that isn't a saved

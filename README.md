@@ -80,4 +80,4 @@ Most of these use generated orders, with and without overloads, and a few extrem
 - That the file's text gets to the disk and back, including a crash or a power cut during a save, and
   two copies saving at once.
 - That the title and `q` tell the truth about the file, after any mix of moves, undos, failed saves and
-  writes by something else.
+  writes by something else, and that such a write is replaced only from a screen that warns of it.

@@ -10,8 +10,10 @@ pub type RouteIndex = Int where 0 <= it < routes.size
 
 pub type Playback = stopped | playing(ticks: Size) | paused(ticks: Size)
 
-// What's known of the file. A save that fails may already have replaced it.
-pub type FileState = as_saved | unknown
+pub type FileState =
+  | as_saved
+  | unknown            // A save failed, perhaps after it had replaced the file.
+  | changed_elsewhere  // A save was refused, and the next will replace what something else wrote.
 
 pub data App {
   order: Order,

@@ -34,10 +34,15 @@ fn save(edit app: App, edit file: Document) -> Bool {
   claim app.order == old app.order
 
   file.save(app.order) catch e {
-    app.file_state = :unknown
-    app.warning = match e {
-      ChangedElsewhere(_) => "Not saved: something else changed the file. Press s to replace it."
-      io.Error(problem) => "Not saved: {problem}"
+    match e {
+      ChangedElsewhere(_) => {
+        app.file_state = :changed_elsewhere
+        app.warning = "Not saved: something else changed the file. Saving again replaces it."
+      }
+      io.Error(problem) => {
+        if app.file_state is :as_saved { app.file_state = :unknown }
+        app.warning = "Not saved: {problem}"
+      }
     }
 
     return false

@@ -47,14 +47,12 @@ fn panels(state: App, has_room_for_both: Bool) {
 }
 
 fn title_bar(state: App) {
-  (status, style) = if state.file_state is :unknown {
-    ("not saved", alarm)
-  } else if state.needs_saving() {
-    ("changed", caution)
-  } else if state.saved is none {
-    ("not saved yet", faint)
-  } else {
-    ("saved", faint)
+  (status, style) = match state.file_state {
+    :changed_elsewhere => ("s replaces what something else wrote", alarm)
+    :unknown => ("not saved", alarm)
+    :as_saved if state.needs_saving() => ("changed", caution)
+    :as_saved if state.saved is none => ("not saved yet", faint)
+    :as_saved => ("saved", faint)
   }
 
   ui.row(gap: 1, () => {
@@ -92,6 +90,10 @@ fn handle_keys(edit state: App, save: fn(edit App) -> Bool) {
 
 fn quit_dialog(edit state: App, save: fn(edit App) -> Bool) {
   ui.dialog("quit", "Save the new order before quitting?", () => {
+    if state.file_state is :changed_elsewhere {
+      ui.text("Something else changed the file.\nSaving replaces it.", style: alarm)
+    }
+
     if ui.is_pressed(:char('s'), help: "save") {
       state.is_confirming_quit = false
       if save(edit state) { ui.quit() }
