@@ -153,6 +153,16 @@ test "once a save has failed, the earlier order isn't called saved, and q asks" 
   })
 }
 
+test "what a failed save left in the file isn't blamed on something else" with scenarios {
+  scenarios.run(main.main, autostart: false, () => {
+    program = start()
+    press(program, mend_the_pair, "· changed")
+    fail_to_save_at_the_last_step(program)
+    press(program, "s", "· saved")
+    quit(program)
+  })
+}
+
 test "a file that isn't a saved order is refused, and left alone" with scenarios {
   scenarios.run(main.main, autostart: false, () => {
     write_file("lanes.json", "shopping list")
