@@ -21,3 +21,15 @@ test "whatever fails, the file holds a whole order, and the new one if the save 
   found = Document.open("lanes.json").order()
   expect found == newer or (found == Order.initial() and not is_saved)
 }
+
+test "however earlier saves failed, the next one isn't refused for what they wrote" {
+  var file = Document.open("lanes.json")
+  simulate(
+    () => for order in [order_with([], []), order_with([:crank_decode], [])] {
+      file.save(order) catch io.Error(_) {}
+    }
+  )
+
+  file.save(Order.initial())
+  expect Document.open("lanes.json").order() == Order.initial()
+}

@@ -149,3 +149,18 @@ test "what something else wrote is replaced only from a screen that warns of it"
     expect question.contains("Saving replaces it")
   }
 }
+
+test "a save on a good disk succeeds unless something else has written since the last" (
+  steps: Steps,
+) {
+  run_as_written()  // As above.
+  var desk = Desk(), may_be_refused = false
+  for step in steps + [:save] {
+    screen = desk.take_step(step)
+    if step is :write_elsewhere(_) { may_be_refused = true }
+    if step is :save {
+      expect may_be_refused or screen.contains("· saved")
+      may_be_refused = false
+    }
+  }
+}
