@@ -3,8 +3,13 @@ import io
 import ./order { Order }
 import ./report
 
-// `contents` is what the file held when it was last seen, or none if it wasn't there.
-pub type Document { path: Path, contents: List<u8>? }
+pub type Document {
+  path: Path,
+  // What the file held when it was last seen, or none if it wasn't there.
+  contents: List<u8>?,
+  // What a save has tried to write since then. The file may hold that, though the save failed.
+  attempt: List<u8>? = none,
+}
 
 pub fn Document.open(path: Path) -> Document {
   claim never uses files except [io.read]
@@ -29,13 +34,14 @@ pub fn Document.save(edit self, order: Order) {
   encoded = report.encode(order).into_bytes()
   path = copy @path
   io.update(path, wait: 2s, found => {
-    if found is some(bytes) and @contents != some(copy bytes) {
-      @contents = copy bytes
-      fail ChangedElsewhere {}
-    }
+    seen = found.map(bytes => copy bytes)
+    is_expected = seen is none or seen == @contents or seen == @attempt
+    (@contents, @attempt) = (seen, none)
+    if not is_expected { fail ChangedElsewhere {} }
 
+    @attempt = encoded
     encoded
   })
 
-  @contents = encoded
+  (@contents, @attempt) = (encoded, none)
 }
