@@ -132,6 +132,14 @@ test "a save that fails says why, and doesn't quit" with scenarios {
   })
 }
 
+test "a save that fails says why, however long the file's path is" with scenarios {
+  scenarios.run(main.main, autostart: false, () => {
+    program = start("folder/".repeat(100) + "lanes.json")
+    press(program, "s", "no such file or folder")
+    expect screen(program).contains("Fuel dose")
+  })
+}
+
 // The new file takes the old one's place, and then the disk can't sync its folder.
 fn fail_to_save_at_the_last_step(program: HostProcess) {
   main_host().edit_disk(disk => disk.syncs_before_failure = 1)
