@@ -41,7 +41,7 @@ fn save(edit app: App, edit file: Document) -> Bool {
       }
       io.Error(problem) => {
         if app.file_state is :as_saved { app.file_state = :unknown }
-        app.warning = "Not saved: {problem}"
+        app.warning = "Not saved: {problem.reason}"
       }
     }
 
