@@ -195,6 +195,21 @@ test "a file that was edited wrongly is refused with the reason" with scenarios 
   })
 }
 
+test "a file over 1 MiB isn't read, at the start or by a save" with scenarios {
+  scenarios.run(main.main, autostart: false, () => {
+    largest = report.encode(mended_order()).pad_end(1 << 20)
+    write_file("lanes.json", largest)
+    program = start()
+    press(program, "", "No backward pairs.")
+
+    write_file("lanes.json", largest + " ")
+    result = run_command("")
+    expect result.exit_code == 1 and result.stderr.contains("too large")
+    press(program, "s", "too large")
+    expect read_file("lanes.json") == largest + " "
+  })
+}
+
 test "a file that can't be read isn't taken for a missing one" with scenarios {
   scenarios.run(main.main, autostart: false, () => {
     write_file("orders/mine.json", report.encode(Order.initial()))
