@@ -44,3 +44,4 @@
   one that's undone to, until a save succeeds.
 - Only the order is read from a file, and its figures are worked out again. A file that isn't a saved
   order, has an unknown field or doesn't list each routine once is refused, with exit code 1.
+- A file of over 1 MiB is neither opened nor replaced.

@@ -3,6 +3,9 @@ import io
 import ./order { Order }
 import ./report
 
+// A saved order is about 2 KB, so only some other kind of file comes near this.
+const max_file_bytes = 1 << 20
+
 pub type Document {
   path: Path,
   // What the file held when it was last seen, or none if it wasn't there.
@@ -14,7 +17,7 @@ pub type Document {
 pub fn Document.open(path: Path) -> Document {
   claim never uses files except [io.read]
 
-  contents = io.read(path) catch io.Error { reason: :missing, .. } {
+  contents = io.read(path, max_bytes: max_file_bytes) catch io.Error { reason: :missing, .. } {
     return Document { path, contents: none }
   }
 
@@ -33,7 +36,7 @@ pub fn Document.save(edit self, order: Order) {
 
   encoded = report.encode(order).into_bytes()
   path = copy @path
-  io.update(path, wait: 2s, found => {
+  io.update(path, max_bytes: max_file_bytes, wait: 2s, found => {
     seen = found.map(bytes => copy bytes)
     is_expected = seen is none or seen == @contents or seen == @attempt
     (@contents, @attempt) = (seen, none)
