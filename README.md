@@ -73,8 +73,8 @@ Most of these use generated orders, with and without overloads, and a few extrem
   that steps through every microsecond.
 - That the screen shows the right figures. When each lane ends, each wait and run of a breakdown,
   every cell of the timeline and each stage of its playback are compared with the same model, at 80
-  columns. The loads, the changes in the delays and the marks of backward pairs are worked out again
-  from the order. Colors aren't tested.
+  columns, and the timeline at three wider sizes too. The loads, the changes in the delays and the
+  marks of backward pairs are worked out again from the order. Colors aren't tested.
 - Finding the routes from sensors to outputs.
 - The keys. Selecting, moving, undoing, saving and quitting are compared with a plain model.
 - That the file's text gets to the disk and back, including a crash or a power cut during a save, and

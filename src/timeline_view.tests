@@ -73,9 +73,9 @@ fn summary_of(trail: Trail) -> Text {
 }
 
 // Checks the timeline of the slowest write, and then of the one that's `writes` later.
-fn expect_timeline(order: Order, recording: Recording, index: Int, writes: Int) {
+fn expect_timeline(order: Order, recording: Recording, index: Int, writes: Int, columns: Int = 80) {
   route = routes[index]
-  var sitting = Sitting(order)
+  var sitting = Sitting(order, (columns, 24))
   screen = sitting.press("t{index + 1}")
   if recording.is_late_on(order, route.routines) {
     expect screen.contains(look.no_delay) and not screen.contains("Read at")
@@ -143,4 +143,13 @@ test "so does the timeline of each route of the extreme orders" {
   order = each(extreme_orders())
   recording = processor.record(order, recording_length)
   for index in 0..routes.size { expect_timeline(order, recording, index, -1) }
+}
+
+test "a wider screen's timeline is just as true, down to a microsecond for each column" {
+  set_time_limit(120s)
+  order = each([Order.initial()] + extreme_orders())
+  recording = processor.record(order, 1_000_000)
+  for columns in [97, 160, 450] {
+    for index in 0..routes.size { expect_timeline(order, recording, index, 1, columns) }
+  }
 }
