@@ -10,6 +10,12 @@
   waits to be read, and the time that an output is held, aren't counted.
 - **Can the engineer change the routines themselves?** Here they can't. The controller is built in,
   and only the lanes and the order change.
+- **Should a file that was edited by hand count as saved?** Here it does. The screen's figures are
+  right, but the file keeps its old delays and loads until `s` is pressed, and `q` doesn't ask.
+- **Should replacing what something else wrote take a key of its own?** Here a second `s` does it,
+  so a double tap leaves no time to read the warning.
+- **Should `q` look at the file first?** Here it doesn't. If something else replaces or removes the
+  file after a save, the title still says "saved" and `q` doesn't ask.
 
 ## Rules that must always hold
 
@@ -43,5 +49,6 @@
 - After a save that fails or is refused, the file may hold anything. So no order counts as saved, even
   one that's undone to, until a save succeeds.
 - Only the order is read from a file, and its figures are worked out again. A file that isn't a saved
-  order, has an unknown field or doesn't list each routine once is refused, with exit code 1.
+  order, has an unknown field, lacks a figure or doesn't list each routine once is refused, with exit
+  code 1.
 - A file of over 1 MiB is neither opened nor replaced.

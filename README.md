@@ -77,7 +77,7 @@ Most of these use generated orders, with and without overloads, and a few extrem
   marks of backward pairs are worked out again from the order. Colors aren't tested.
 - Finding the routes from sensors to outputs.
 - The keys. Selecting, moving, undoing, saving and quitting are compared with a plain model.
-- That the file's text gets to the disk and back, including a crash or a power cut during a save, and
-  two copies saving at once.
+- That a save succeeds when it should, and that the file's text gets to the disk and back, including a
+  crash or a power cut during a save, and two copies saving at once.
 - That the title and `q` tell the truth about the file, after any mix of moves, undos, failed saves and
   writes by something else, and that such a write is replaced only from a screen that warns of it.
