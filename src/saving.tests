@@ -1,4 +1,5 @@
 // These tests run the real main on a simulated machine, with its own disk and terminals.
+import tasks
 import extra/tui
 import server/scenarios {
   HostProcess, becomes_true, main_host, read_file, run_command, start_command, write_file,
@@ -22,6 +23,13 @@ fn press(program: HostProcess, keys: Str, expected: Str) {
   expect becomes_true(5s, () => screen(program).contains(expected))
 }
 
+// For keys that may leave the screen as it is. Returns the screen once they've had time to act.
+fn press_and_wait(program: HostProcess, keys: Str) -> Text {
+  program.type_text(keys)
+  _ = tasks.sleep(1s)
+  screen(program)
+}
+
 fn start(arguments: Str = "") -> HostProcess {
   program = start_command(arguments, has_terminal: true)
   press(program, "", "Control Loop Lanes")
@@ -38,6 +46,18 @@ fn mended_order() -> Order {
   order.move(:throttle_drive, Place { lane: :medium, position: 2 })
   order
 }
+
+fn built_in_file() -> Text { report.encode(Order.initial()) }
+
+// What another copy saves after it has mended the pair.
+fn their_file() -> Text { report.encode(mended_order()) }
+
+fn open_built_in_file() -> HostProcess {
+  write_file("lanes.json", built_in_file())
+  start()
+}
+
+fn title(program: HostProcess) -> Text { screen(program).lines()[0] }
 
 test "an order that's saved is there at the next start" with scenarios {
   scenarios.run(main.main, autostart: false, () => {
@@ -105,6 +125,71 @@ test "the question at q warns that saving would replace someone else's file" wit
     expect screen(program).contains("Saving replaces it")
     quit(program, "d")
     expect read_file("lanes.json") == "shopping list"
+  })
+}
+
+test "s never replaces someone else's file, however often it's pressed, and R does" with scenarios {
+  scenarios.run(main.main, autostart: false, () => {
+    program = open_built_in_file()
+    write_file("lanes.json", their_file())
+    _ = press_and_wait(program, "sss")
+    expect read_file("lanes.json") == their_file()
+    expect title(program).contains("R replaces")
+
+    press(program, "q", "R replaces the file.")
+    press(program, "s", "Not saved")
+    expect read_file("lanes.json") == their_file()
+
+    press(program, "R", "· saved")
+    expect read_file("lanes.json") == built_in_file()
+    quit(program)
+  })
+}
+
+test "R does nothing until the screen has offered it" with scenarios {
+  scenarios.run(main.main, autostart: false, () => {
+    program = open_built_in_file()
+    held = each(built_in_file(), their_file())
+    write_file("lanes.json", held)
+    expect press_and_wait(program, mend_the_pair + "R").contains("· changed")
+    expect read_file("lanes.json") == held
+  })
+}
+
+test "R does nothing if it's typed before the warning is drawn" with scenarios {
+  scenarios.run(main.main, autostart: false, () => {
+    program = open_built_in_file()
+    write_file("lanes.json", their_file())
+    expect press_and_wait(program, each("sR", "sqR")).contains("R replaces")
+    expect read_file("lanes.json") == their_file()
+  })
+}
+
+test "R is refused, and warns afresh, if the file has changed since the warning" with scenarios {
+  scenarios.run(main.main, autostart: false, () => {
+    program = open_built_in_file()
+    write_file("lanes.json", their_file())
+    press(program, "s", "something else changed the file")
+    write_file("lanes.json", "hello")
+    expect press_and_wait(program, each("R", "RR", "qR")).contains("changed the file again")
+    expect read_file("lanes.json") == "hello"
+
+    press(program, "R", "· saved")
+    expect read_file("lanes.json") == built_in_file()
+  })
+}
+
+test "a failed save doesn't let s replace the same order from someone else" with scenarios {
+  scenarios.run(main.main, autostart: false, () => {
+    program = open_built_in_file()
+    main_host().edit_disk(disk => disk.syncs_before_failure = 0)
+    press(program, mend_the_pair + "s", "Not saved")
+    main_host().edit_disk(disk => disk.syncs_before_failure = none)
+    expect read_file("lanes.json") == built_in_file()
+
+    write_file("lanes.json", their_file())
+    _ = press_and_wait(program, "us")
+    expect read_file("lanes.json") == their_file()
   })
 }
 
