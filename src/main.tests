@@ -42,22 +42,47 @@ test "it says so if there's no terminal" {
 }
 
 // The real view with the real save, on a file that something else may change too.
-data Desk { state: State, session: ui.Session }
+data Desk {
+  state: State,
+  session: ui.Session,
+  // What this copy last opened or put in the file, as the test saw it on the disk.
+  ours: List<u8>?,
+  writes_elsewhere: Size = 0,
+}
 
 fn Desk.new() -> Desk {
   file = Document.open("lanes.json")
   state = State { app: App.new("lanes.json", file.order()), document: file }
-  Desk { state, session: ui.Session.new((80, 24)) }
+  Desk { state, session: ui.Session.new((80, 24)), ours: file_now() }
 }
 
-// Returns the text on the screen after these keys.
+fn file_now() -> List<u8>? {
+  io.read("lanes.json") catch io.Error { reason: :missing, .. } { return none }
+}
+
+// What the file holds, if something else wrote that.
+fn Desk.theirs(self) -> List<u8>? {
+  if file_now() == @ours { none } else { file_now() }
+}
+
+// Returns the text on the screen after these keys, with no screen drawn between them.
 fn Desk.press(edit self, keys: Str) -> Text {
-  @session.send_keys(keys)
+  before = file_now()
+  @session.advance(1ms)
+  @session.send_keys(keys, uses_alt: false)
   frame = @session.render((edit provider) => with ui.View = edit provider {
     view.show(edit @state.app, (edit current) => save(edit current, edit @state.document))
   })
 
+  if file_now() != before { @ours = file_now() }
   frame.text()
+}
+
+table Key | text: Str {
+  save    | "s"
+  replace | "R"
+  quit    | "q"
+  escape  | "\x1b"
 }
 
 // How many changes the disk makes before it fails one. A whole save takes fewer than the most.
@@ -67,30 +92,49 @@ type Step =
   | move_down
   | move_up
   | undo
-  | save
-  | save_on_bad_disk(FailingChange)
+  | press(Key)
+  | burst(Key, Key, Key?)
+  | press_on_bad_disk(Key, FailingChange)
+  | resize(is_small: Bool)
   | write_elsewhere(is_an_order: Bool)
+  | remove_elsewhere
+  | put_back_elsewhere
 
-type Steps = List<Step> where it.size <= 24
+type Steps = List<Step> where it.size <= 32
+
+fn Step.keys(self) -> List<Key> {
+  match self {
+    :press(key) | :press_on_bad_disk(key, _) => [key]
+    :burst(first, second, none) => [first, second]
+    :burst(first, second, some(third)) => [first, second, third]
+    else => []
+  }
+}
+
+fn Step.is_elsewhere(self) -> Bool {
+  self is :write_elsewhere(_) | :remove_elsewhere | :put_back_elsewhere
+}
 
 fn Desk.take_step(edit self, step: Step) -> Text {
   match step {
-    :move_down => @press(" " + down + " ")
-    :move_up => @press(" " + up + " ")
-    :undo => @press("u")
-    :save => @press("s")
-    :save_on_bad_disk(change) => {
-      Fs.failing_changes = [change]
-      screen = @press("s")
-      Fs.failing_changes = []
-      screen
-    }
+    :move_down => return @press(" " + down + " ")
+    :move_up => return @press(" " + up + " ")
+    :undo => return @press("u")
+    :press(_) | :burst(_, _, _) => {}
+    :press_on_bad_disk(_, change) => Fs.failing_changes = [change]
+    :resize(is_small) => @session.resize(if is_small { (60, 15) } else { (80, 24) })
     :write_elsewhere(is_an_order) => {
       text = if is_an_order { report.encode(order_with([], [])) } else { "shopping list" }
-      io.save("lanes.json", text)
-      @press("")
+      @writes_elsewhere += 1
+      io.save("lanes.json", text + "\n".repeat(@writes_elsewhere))  // So no two are the same.
     }
+    :remove_elsewhere => io.remove("lanes.json")
+    :put_back_elsewhere => if @ours is some(bytes) { io.save("lanes.json", bytes) }
   }
+
+  screen = @press(step.keys().map(key => key.text).join(""))
+  Fs.failing_changes = []
+  screen
 }
 
 // The order that the next start would show, or none if it would refuse the file.
@@ -98,6 +142,8 @@ fn order_at_next_start() -> Order? {
   file = Document.open("lanes.json")
   (file.order() catch _ { return none }) else Order.initial()
 }
+
+fn has_title(screen: Str) -> Bool { screen.contains("Control Loop Lanes") }
 
 test "an order is called saved, and q doesn't ask, only if the next start would show it" (
   has_file: Bool,
@@ -109,58 +155,51 @@ test "an order is called saved, and q doesn't ask, only if the next start would 
 
   // The program looks at the file only when it saves, so until then it can't know of a change.
   var has_unseen_change = false
-  for step in steps {
+  for step in steps + [:press(:quit)] {
     screen = desk.take_step(step)
-    if step is :write_elsewhere(_) { has_unseen_change = true }
-    if step is :save | :save_on_bad_disk(_) { has_unseen_change = false }
-    if screen.contains("· saved") and not has_unseen_change {
+    if step.is_elsewhere() { has_unseen_change = true }
+    if step.keys() is [:save, ..] and has_title(screen) { has_unseen_change = false }
+    if (screen.contains("· saved") or desk.session.has_quit()) and not has_unseen_change {
       expect order_at_next_start() == desk.state.app.order
     }
-  }
 
-  _ = desk.press("q")
-  if desk.session.has_quit() and not has_unseen_change {
-    expect order_at_next_start() == desk.state.app.order
+    if desk.session.has_quit() { return }
   }
 }
 
-test "what something else wrote is replaced only from a screen that warns of it" (
+test "only s and R write, and only R, from a screen that offers it, replaces another's file" (
+  has_file: Bool,
   steps: Steps,
-  is_small_at_the_end: Bool,
 ) {
   run_as_written()  // As above.
-  var desk = Desk(), screen = desk.press(""), theirs: List<u8>? = none
-  for step in steps {
-    is_warned = screen.contains("replace")
+  if has_file { io.save("lanes.json", report.encode(Order.initial())) }
+  var desk = Desk(), screen = desk.press(""), warned_of: List<u8>? = none
+  for step in steps + [:press(:quit), :press(:save), :press(:replace)] {
+    (before, theirs, was_offered) = (file_now(), desk.theirs(), screen.contains("R replaces"))
     screen = desk.take_step(step)
-    if step is :write_elsewhere(_) {
-      theirs = io.read("lanes.json")
-    } else if theirs is not none and theirs != io.read("lanes.json") {
-      expect is_warned
-      theirs = none
+    if file_now() != before and not step.is_elsewhere() {
+      is_replacing = was_offered and step.keys().has(:replace)
+      expect is_replacing or step.keys().has(:save)
+      if theirs is not none { expect is_replacing and theirs == warned_of }
     }
-  }
 
-  if is_small_at_the_end { desk.session.resize((60, 15)) }
-  question = desk.press("q")
-  if desk.session.has_quit() { return }
-  _ = desk.press("s")
-  if theirs is not none and theirs != io.read("lanes.json") {
-    expect question.contains("Saving replaces it")
+    if desk.session.has_quit() { return }
+    if screen.contains("R replaces") and not step.keys().is_empty() { warned_of = file_now() }
   }
 }
 
-test "a save on a good disk succeeds unless something else has written since the last" (
-  steps: Steps,
-) {
+test "on a good disk, s saves unless the file is someone else's, and then R does" (steps: Steps) {
   run_as_written()  // As above.
-  var desk = Desk(), may_be_refused = false
-  for step in steps + [:save] {
+  var desk = Desk()
+  for step in steps + [:resize(false), :press(:save)] {
+    is_theirs = desk.theirs() is not none
     screen = desk.take_step(step)
-    if step is :write_elsewhere(_) { may_be_refused = true }
-    if step is :save {
-      expect may_be_refused or screen.contains("· saved")
-      may_be_refused = false
+    if desk.session.has_quit() { return }
+    if step is :press(:save) and has_title(screen) {
+      expect screen.contains(if is_theirs { "R replaces" } else { "· saved" })
     }
   }
+
+  expect desk.press("R").contains("· saved")
+  expect file_now() == report.encode(desk.state.app.order).into_bytes()
 }
