@@ -24,7 +24,8 @@ Space and Down to put Throttle drive after Torque demand, and it takes 1,365 µs
 | `p` | Play the reading along the timeline, or pause it |
 | `,` and `.` | Trace an earlier or a later write of the output |
 | `u` | Undo a move |
-| `s` | Save |
+| `s` | Save, unless something else has written the file |
+| `R` | Replace what something else wrote, while the title or the question at `q` offers to |
 | `q` | Quit, and ask first if the order has changed or its save failed |
 
 In a backward pair, ▼ marks the reader and ▲ the writer, and ◆ is a routine that's both. On the

@@ -10,17 +10,20 @@ pub type RouteIndex = Int where 0 <= it < routes.size
 
 pub type Playback = stopped | playing(ticks: Size) | paused(ticks: Size)
 
-pub type FileState =
-  | as_saved
-  | unknown            // A save failed, perhaps after it had replaced the file.
-  | changed_elsewhere  // A save was refused, and the next will replace what something else wrote.
+// What a key asks of the file. Only `replace` may write over what something else wrote.
+pub type Write = save | replace
 
 pub data App {
   order: Order,
   file_name: Text,
   // The order that was last opened or saved, or none if there's no file yet.
   saved: Order?,
-  file_state: FileState = :as_saved,
+  // A save has failed or been refused since the last that succeeded, so the file may hold anything.
+  has_failed_save: Bool = false,
+  // What something else was found to have written in the file, which R offers to replace.
+  theirs: List<u8>? = none,
+  // Whether that offer has reached the terminal. Keys that come together have no screen in between.
+  is_offer_drawn: Bool = false,
   selected: Routine = :throttle_drive,
   // While the selected routine is held, the arrows move it, and not the selection.
   is_holding: Bool = false,
@@ -46,9 +49,17 @@ pub fn App.new(file_name: Str, saved: Order?) -> App {
 pub fn App.baseline(self) -> Order { @saved else Order.initial() }
 
 // Whether the next start might not show this order.
-pub fn App.needs_saving(self) -> Bool { @order != @baseline() or @file_state is not :as_saved }
+pub fn App.needs_saving(self) -> Bool { @order != @baseline() or @has_failed_save }
 
-pub fn App.mark_saved(edit self) { (@saved, @file_state) = (@order, :as_saved) }
+pub fn App.mark_saved(edit self) {
+  (@saved, @has_failed_save) = (@order, false)
+  @note_theirs(none)
+}
+
+// An offer is to replace just what was found, so other contents need an offer of their own.
+pub fn App.note_theirs(edit self, theirs: List<u8>?) {
+  if theirs != @theirs { (@theirs, @is_offer_drawn) = (theirs, false) }
+}
 
 pub fn App.route(self) -> read Route { routes[@route_index] }
 

@@ -8,43 +8,58 @@ const max_file_bytes = 1 << 20
 
 pub type Document {
   path: Path,
-  // What the file held when it was last seen, or none if it wasn't there.
+  // What this copy last opened or put in the file, or none if there hasn't been one.
   contents: List<u8>?,
-  // What a save has tried to write since then. The file may hold that, though the save failed.
+  // What a failed save tried to write, for as long as it isn't known whether that got there.
   attempt: List<u8>? = none,
+}
+
+// Returns none if there's no such file.
+fn read(path: Path) -> List<u8>? {
+  claim never uses files except [io.read]
+
+  io.read(path, max_bytes: max_file_bytes) catch io.Error { reason: :missing, .. } { return none }
 }
 
 pub fn Document.open(path: Path) -> Document {
   claim never uses files except [io.read]
 
-  contents = io.read(path, max_bytes: max_file_bytes) catch io.Error { reason: :missing, .. } {
-    return Document { path, contents: none }
-  }
-
-  Document { path, contents }
+  Document { path, contents: read(path) }
 }
 
 pub fn Document.order(self) -> Order? { report.decode(try @contents) }
 
-pub data ChangedElsewhere {}
+pub data ChangedElsewhere { theirs: List<u8> }
 
-// If something else has written the file since it was last seen, this fails once, so that the
-// engineer can be warned. Saving again then replaces it.
-pub fn Document.save(edit self, order: Order) {
-  claim never uses files except [io.update]
+// Fails if the file holds what something else wrote, unless that's just what `replacing` has.
+pub fn Document.save(edit self, order: Order, replacing: List<u8>? = none) {
+  claim never uses files except [io.update, io.read]
   claim if succeeds { io.update returned _ }
 
   encoded = report.encode(order).into_bytes()
   path = copy @path
   io.update(path, max_bytes: max_file_bytes, wait: 2s, found => {
     seen = found.map(bytes => copy bytes)
-    is_expected = seen is none or seen == @contents or seen == @attempt
-    (@contents, @attempt) = (seen, none)
-    if not is_expected { fail ChangedElsewhere {} }
+    @settle_attempt(seen)
+    if seen is some(theirs) and seen != @contents and seen != replacing {
+      fail ChangedElsewhere { theirs }
+    }
 
     @attempt = encoded
     encoded
-  })
+  }) catch io.Error(problem) {
+    // If the disk can't say now, the next save finds out.
+    if @attempt is not none {
+      @settle_attempt(read(path)) catch _ {}
+    }
+
+    fail problem
+  }
 
   (@contents, @attempt) = (encoded, none)
+}
+
+// A save can fail after its bytes are in place, and they're then this copy's own.
+fn Document.settle_attempt(edit self, seen: List<u8>?) {
+  if @attempt.take() is some(attempt) and seen == some(attempt) { @contents = attempt }
 }

@@ -6,7 +6,7 @@ import io
 import screen_io { ScreenIo }
 import terminal
 import extra/term_ui as ui
-import ./app { App }
+import ./app { App, Write }
 import ./document { ChangedElsewhere, Document }
 import ./view
 
@@ -26,23 +26,29 @@ const time_to_stop = 5s
 type State { app: App, document: Document }
 
 // Returns whether the order was saved. If it wasn't, the screen says why.
-fn save(edit app: App, edit file: Document) -> Bool {
+fn save(edit app: App, edit file: Document, write: Write) -> Bool {
   // The screen says "saved", and quitting stops asking, only once the file has been written.
   claim if result { Document.save(order: old app.order) returned _ }
   claim app.needs_saving() == not result
   claim app.saved == if result { some(app.order) } else { old app.saved }
   claim app.order == old app.order
 
-  file.save(app.order) catch e {
+  // Only R may replace what something else wrote, and only what the screen has warned of.
+  claim before Document.save(_, _, replacing) {
+    replacing is none
+      or (write is :replace and old app.is_offer_drawn and replacing == old app.theirs)
+  }
+
+  replacing = if write is :replace and app.is_offer_drawn { app.theirs } else { none }
+  file.save(app.order, replacing) catch e {
+    app.has_failed_save = true
     match e {
-      ChangedElsewhere(_) => {
-        app.file_state = :changed_elsewhere
-        app.warning = "Not saved: something else changed the file. Saving again replaces it."
+      ChangedElsewhere(change) => {
+        again = if app.theirs is some(earlier) and earlier != change.theirs { " again" } else { "" }
+        app.warning = "Not saved: something else changed the file{again}."
+        app.note_theirs(change.theirs)
       }
-      io.Error(problem) => {
-        if app.file_state is :as_saved { app.file_state = :unknown }
-        app.warning = "Not saved: {problem.reason}"
-      }
+      io.Error(problem) => app.warning = "Not saved: {problem.reason}"
     }
 
     return false
@@ -57,7 +63,10 @@ fn run_on_screen(edit state: State) -> ui.Ending {
   (ending, received) = terminal.full_screen(time_to_stop, screen => with ScreenIo = screen.io() {
     ui.run(edit state, ui.Options { uses_mouse: false }, (edit draft, edit provider) => {
       with ui.View = edit provider {
-        view.show(edit draft.app, (edit current) => save(edit current, edit draft.document))
+        view.show(
+          edit draft.app,
+          (edit current, write) => save(edit current, edit draft.document, write),
+        )
       }
     })
   })

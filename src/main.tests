@@ -71,7 +71,10 @@ fn Desk.press(edit self, keys: Str) -> Text {
   @session.advance(1ms)
   @session.send_keys(keys, uses_alt: false)
   frame = @session.render((edit provider) => with ui.View = edit provider {
-    view.show(edit @state.app, (edit current) => save(edit current, edit @state.document))
+    view.show(
+      edit @state.app,
+      (edit current, write) => save(edit current, edit @state.document, write),
+    )
   })
 
   if file_now() != before { @ours = file_now() }

@@ -94,7 +94,7 @@ test "one copy doesn't replace what another has saved without a warning" with sc
     press(second, "s", "something else changed the file")
     expect read_file("lanes.json") == report.encode(mended_order())
 
-    press(second, "s", "· saved")
+    press(second, "R", "· saved")
     expect read_file("lanes.json") == report.encode(Order.initial())
     quit(first)
     quit(second)
@@ -110,19 +110,19 @@ test "once a save is refused, the order isn't called saved, and q asks" with sce
     expect not screen(program).contains("· saved")
 
     press(program, "q", "before quitting?")
-    quit(program, "s")
+    quit(program, "R")
     expect read_file("lanes.json") == report.encode(mended_order())
   })
 }
 
-test "the question at q warns that saving would replace someone else's file" with scenarios {
+test "the question at q warns that R would replace someone else's file" with scenarios {
   scenarios.run(main.main, autostart: false, () => {
     program = start()
     write_file("lanes.json", "shopping list")
 
-    // These are typed together, so the refusal is gone before it can be read.
+    // These are typed together, so no screen shows the refusal before the question.
     press(program, mend_the_pair + "sq", "before quitting?")
-    expect screen(program).contains("Saving replaces it")
+    expect screen(program).contains("R replaces the file.")
     quit(program, "d")
     expect read_file("lanes.json") == "shopping list"
   })

@@ -1,7 +1,7 @@
 // Runs the view with no terminal, for the tests of what's on the screen.
 import extra/term_ui as ui
 import extra/tui { Frame }
-import ./app { App }
+import ./app { App, Write }
 import ./order { Order }
 import ./playback
 import ./view
@@ -24,7 +24,7 @@ pub fn Sitting.frame(edit self) -> Frame {
   })
 }
 
-fn pretend_to_save(edit state: App) -> Bool {
+fn pretend_to_save(edit state: App, _write: Write) -> Bool {
   state.mark_saved()
   true
 }

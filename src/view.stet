@@ -1,6 +1,7 @@
 // How the screen is laid out, and what each key does.
 import extra/term_ui as ui
-import ./app { App }
+import extra/tui { Style }
+import ./app { App, Write }
 import ./controller { routes }
 import ./delays_view
 import ./lanes_view
@@ -15,11 +16,24 @@ const min_rows = 20
 // A screen this tall shows the delays and the timeline together.
 const rows_for_both = 36
 
-// This runs again after every key or timer, so the state changes only inside a handler.
+// On a smaller screen, the question at q might be cut off before it offers R.
+const min_question_columns = 36
+const min_question_rows = 8
+
+// This runs again after every key or timer, so whatever has to happen once is inside a handler.
 // `save` returns whether it succeeded.
-pub fn show(edit state: App, save: fn(edit App) -> Bool) {
+pub fn show(edit state: App, save: fn(edit App, Write) -> Bool) {
+  var has_room_to_offer = false
   ui.with_size((columns, rows) => {
-    if columns >= min_columns and rows >= min_rows {
+    has_room_for_panels = columns >= min_columns and rows >= min_rows
+    has_room_for_question = columns >= min_question_columns and rows >= min_question_rows
+    has_room_to_offer = if state.is_confirming_quit {
+      has_room_for_question
+    } else {
+      has_room_for_panels
+    }
+
+    if has_room_for_panels {
       panels(state, rows >= rows_for_both)
       handle_keys(edit state, save)
     } else {
@@ -35,7 +49,18 @@ pub fn show(edit state: App, save: fn(edit App) -> Bool) {
   }
 
   if state.playback is :playing(_) and ui.every("play", playback.tick) { state.advance_playback() }
-  if state.is_confirming_quit { quit_dialog(edit state, save) }
+  offers_to_replace = state.theirs is not none and has_room_to_offer
+  wait_for_offer_to_be_drawn(edit state, offers_to_replace)
+  if state.is_confirming_quit { quit_dialog(edit state, offers_to_replace, save) }
+}
+
+// No time passes between keys that come together, so even the shortest timer waits for a frame.
+fn wait_for_offer_to_be_drawn(edit state: App, offers_to_replace: Bool) {
+  if not offers_to_replace {
+    state.is_offer_drawn = false
+  } else if not state.is_offer_drawn and ui.after("offer", 1us) {
+    state.is_offer_drawn = true
+  }
 }
 
 fn panels(state: App, has_room_for_both: Bool) {
@@ -46,15 +71,15 @@ fn panels(state: App, has_room_for_both: Bool) {
   status_line(state, has_room_for_both)
 }
 
-fn title_bar(state: App) {
-  (status, style) = match state.file_state {
-    :changed_elsewhere => ("s replaces what something else wrote", alarm)
-    :unknown => ("not saved", alarm)
-    :as_saved if state.needs_saving() => ("changed", caution)
-    :as_saved if state.saved is none => ("not saved yet", faint)
-    :as_saved => ("saved", faint)
-  }
+fn file_status(state: App) -> (Str, Style) {
+  if state.theirs is not none { return ("R replaces what something else wrote", alarm) }
+  if state.has_failed_save { return ("not saved", alarm) }
+  if state.needs_saving() { return ("changed", caution) }
+  (if state.saved is none { "not saved yet" } else { "saved" }, faint)
+}
 
+fn title_bar(state: App) {
+  (status, style) = file_status(state)
   ui.row(gap: 1, () => {
     ui.label(" Control Loop Lanes", style: strong)
     ui.label("{state.file_name} ·", style: faint, align: :right, width: :fill)
@@ -62,9 +87,10 @@ fn title_bar(state: App) {
   })
 }
 
-fn handle_keys(edit state: App, save: fn(edit App) -> Bool) {
+fn handle_keys(edit state: App, save: fn(edit App, Write) -> Bool) {
   ui.intercept_keys(_ => {
-    state.warning.clear()
+    // A refusal stays until it has been drawn, whatever was typed behind it.
+    if state.theirs is none or state.is_offer_drawn { state.warning.clear() }
     false
   })
 
@@ -85,24 +111,34 @@ fn handle_keys(edit state: App, save: fn(edit App) -> Bool) {
   if ui.is_pressed(:char(',')) { state.step_write(-1) }
   if ui.is_pressed(:char('.')) { state.step_write(1) }
   if ui.is_pressed(:char('u')) { state.undo() }
-  if ui.is_pressed(:char('s')) { _ = save(edit state) }
+  if ui.is_pressed(:char('s')) { _ = save(edit state, :save) }
+  if state.is_offer_drawn and ui.is_pressed(:char('R')) { _ = save(edit state, :replace) }
 }
 
-fn quit_dialog(edit state: App, save: fn(edit App) -> Bool) {
+fn quit_dialog(edit state: App, offers_to_replace: Bool, save: fn(edit App, Write) -> Bool) {
   ui.dialog("quit", "Save the new order before quitting?", () => {
-    if state.file_state is :changed_elsewhere {
-      ui.text("Something else changed the file.\nSaving replaces it.", style: alarm)
+    if state.theirs is not none { ui.text("Something else changed the file.", style: alarm) }
+    if offers_to_replace {
+      ui.text("R replaces the file.", style: alarm)
+      if ui.is_pressed(:char('R'), help: "replace") and state.is_offer_drawn {
+        save_and_quit(edit state, :replace, save)
+      }
     }
 
-    if ui.is_pressed(:char('s'), help: "save") {
-      state.is_confirming_quit = false
-      if save(edit state) { ui.quit() }
+    // It isn't suggested where it would be refused.
+    if ui.is_pressed(:char('s'), help: if state.theirs is none { "save" } else { "" }) {
+      save_and_quit(edit state, :save, save)
     }
 
     if ui.is_pressed(:char('d'), help: "discard") { ui.quit() }
     if ui.is_pressed(:escape, help: "go back") { state.is_confirming_quit = false }
     ui.key_help()
   })
+}
+
+fn save_and_quit(edit state: App, write: Write, save: fn(edit App, Write) -> Bool) {
+  state.is_confirming_quit = false
+  if save(edit state, write) { ui.quit() }
 }
 
 fn status_line(state: App, has_room_for_both: Bool) {
