@@ -2,7 +2,8 @@
 import tasks
 import extra/tui
 import server/scenarios {
-  HostProcess, becomes_true, main_host, read_file, run_command, start_command, write_file,
+  HostProcess, becomes_true, main_host, read_file, remove_file, run_command, start_command,
+  write_file,
 }
 import ./main
 import ./order { Order, Place }
@@ -190,6 +191,67 @@ test "a failed save doesn't let s replace the same order from someone else" with
     write_file("lanes.json", their_file())
     _ = press_and_wait(program, "us")
     expect read_file("lanes.json") == their_file()
+  })
+}
+
+test "q asks if the file was changed, and then d leaves it and R replaces it" with scenarios {
+  scenarios.run(main.main, autostart: false, () => {
+    program = open_built_in_file()
+    write_file("lanes.json", their_file())
+    press(program, "q", "Something else changed the file.")
+    expect screen(program).contains("R replaces the file.")
+
+    (key, left_behind) = each(("d", their_file()), ("R", built_in_file()))
+    quit(program, key)
+    expect read_file("lanes.json") == left_behind
+  })
+}
+
+test "q asks if the file was removed, and s writes it again" with scenarios {
+  scenarios.run(main.main, autostart: false, () => {
+    program = start()
+    press(program, mend_the_pair + "s", "· saved")
+    remove_file("lanes.json")
+    press(program, "q", "The file was removed.")
+    expect not press_and_wait(program, "\x1b").contains("before quitting?")
+    expect title(program).contains("· file removed")
+
+    press(program, "q", "The file was removed.")
+    expect press_and_wait(program, "R").contains("before quitting?")
+    expect read_file("lanes.json") is none
+    quit(program, "s")
+    expect (read_file("lanes.json") else "").contains(`"longest_us": 1365`)
+  })
+}
+
+test "q asks if the file can't be read, and says why" with scenarios {
+  scenarios.run(main.main, autostart: false, () => {
+    program = open_built_in_file()
+    remove_file("lanes.json")
+    (path, contents, reason) = each(
+      ("lanes.json/inside", built_in_file(), "folder"),
+      ("lanes.json", built_in_file().pad_end((1 << 20) + 1), "too large"),
+    )
+    write_file(path, contents)
+    press(program, "q", "The file can't be read:")
+    expect screen(program).contains(reason) and not screen(program).contains("R replaces")
+    press(program, "s", "Not saved")
+    expect title(program).contains("· file can't be read") and read_file(path) == contents
+  })
+}
+
+test "a file that appears counts as changed, even if R is typed with the q" with scenarios {
+  scenarios.run(main.main, autostart: false, () => {
+    program = start()
+    write_file("lanes.json", their_file())
+    expect press_and_wait(program, "qR").contains("Something else changed the file.")
+    expect not press_and_wait(program, "\x1b").contains("before quitting?")
+    expect title(program).contains("R replaces") and read_file("lanes.json") == their_file()
+
+    // Once it's gone again, there's nothing to ask about.
+    remove_file("lanes.json")
+    quit(program)
+    expect read_file("lanes.json") is none
   })
 }
 
