@@ -56,9 +56,7 @@ fn Desk.new() -> Desk {
   Desk { state, session: ui.Session.new((80, 24)), ours: file_now() }
 }
 
-fn file_now() -> List<u8>? {
-  io.read("lanes.json") catch io.Error { reason: :missing, .. } { return none }
-}
+fn file_now() -> List<u8>? { Fs.files.get("lanes.json") }
 
 // What the file holds, if something else wrote that.
 fn Desk.theirs(self) -> List<u8>? {
@@ -98,6 +96,7 @@ type Step =
   | press(Key)
   | burst(Key, Key, Key?)
   | press_on_bad_disk(Key, FailingChange)
+  | press_while_denied(Key)
   | resize(is_small: Bool)
   | write_elsewhere(is_an_order: Bool)
   | remove_elsewhere
@@ -107,7 +106,7 @@ type Steps = List<Step> where it.size <= 32
 
 fn Step.keys(self) -> List<Key> {
   match self {
-    :press(key) | :press_on_bad_disk(key, _) => [key]
+    :press(key) | :press_on_bad_disk(key, _) | :press_while_denied(key) => [key]
     :burst(first, second, none) => [first, second]
     :burst(first, second, some(third)) => [first, second, third]
     else => []
@@ -125,6 +124,7 @@ fn Desk.take_step(edit self, step: Step) -> Text {
     :undo => return @press("u")
     :press(_) | :burst(_, _, _) => {}
     :press_on_bad_disk(_, change) => Fs.failing_changes = [change]
+    :press_while_denied(_) => Fs.denied = ["lanes.json"]
     :resize(is_small) => @session.resize(if is_small { (60, 15) } else { (80, 24) })
     :write_elsewhere(is_an_order) => {
       text = if is_an_order { report.encode(order_with([], [])) } else { "shopping list" }
@@ -137,6 +137,7 @@ fn Desk.take_step(edit self, step: Step) -> Text {
 
   screen = @press(step.keys().map(key => key.text).join(""))
   Fs.failing_changes = []
+  Fs.denied = []
   screen
 }
 
@@ -148,26 +149,56 @@ fn order_at_next_start() -> Order? {
 
 fn has_title(screen: Str) -> Bool { screen.contains("Control Loop Lanes") }
 
+fn is_asking(screen: Str) -> Bool { screen.contains("before quitting?") }
+
 test "an order is called saved, and q doesn't ask, only if the next start would show it" (
   has_file: Bool,
   steps: Steps,
 ) {
   run_as_written()  // The steps choose the disk's faults, and the test's own reads have to work.
   if has_file { io.save("lanes.json", report.encode(Order.initial())) }
-  var desk = Desk()
+  var desk = Desk(), screen = desk.press("")
 
-  // The program looks at the file only when it saves, so until then it can't know of a change.
+  // Nothing watches the file, so the title can't know of a change until the next s or q.
   var has_unseen_change = false
-  for step in steps + [:press(:quit)] {
+  for step in steps + [:press(:escape), :press(:quit)] {
+    if step.keys() is [:quit, ..] and not is_asking(screen) { has_unseen_change = false }
     screen = desk.take_step(step)
     if step.is_elsewhere() { has_unseen_change = true }
     if step.keys() is [:save, ..] and has_title(screen) { has_unseen_change = false }
-    if (screen.contains("· saved") or desk.session.has_quit()) and not has_unseen_change {
+    if desk.session.has_quit() or (screen.contains("· saved") and not has_unseen_change) {
       expect order_at_next_start() == desk.state.app.order
     }
 
     if desk.session.has_quit() { return }
   }
+}
+
+test "q says just what has become of the file, and asks only for a reason" (
+  has_file: Bool,
+  steps: Steps,
+  is_denied: Bool,
+) {
+  run_as_written()  // As above.
+  if has_file { io.save("lanes.json", report.encode(Order.initial())) }
+  var desk = Desk()
+  for step in steps + [:press(:escape), :resize(false)] {
+    _ = desk.take_step(step)
+    if desk.session.has_quit() { return }
+  }
+
+  is_changed = not is_denied and desk.theirs() is not none
+  is_removed = not is_denied and file_now() is none and desk.ours is not none
+  screen = desk.take_step(if is_denied { :press_while_denied(:quit) } else { :press(:quit) })
+  is_unsaved = desk.state.app.order != desk.state.app.baseline() or desk.state.app.has_failed_save
+  expect desk.session.has_quit() == not (is_changed or is_removed or is_denied or is_unsaved)
+  if desk.session.has_quit() { return }
+
+  expect screen.contains("│ Something else changed the file.") == is_changed
+  expect screen.contains("R replaces") == is_changed
+  expect screen.contains("The file was removed.") == is_removed
+  expect screen.contains("The file can't be read") == is_denied
+  expect not desk.press("\x1b").contains("· saved")
 }
 
 test "only s and R write, and only R, from a screen that offers it, replaces another's file" (
