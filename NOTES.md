@@ -4,8 +4,6 @@
 
 - **Should a file that was edited by hand count as saved?** Here it does. The screen's figures are
   right, but the file keeps its old delays and loads until `s` is pressed, and `q` doesn't ask.
-- **Should `q` look at the file first?** Here it doesn't. If something else replaces or removes the
-  file after a save, the title still says "saved" and `q` doesn't ask.
 
 ## Rules that must always hold
 
@@ -17,8 +15,8 @@
 4. Every backward pair is pointed out, and each really costs its value one whole cycle.
 5. Moving a routine never loses one, doubles one or disturbs the order of the others.
 6. A saved file opens to the order that was saved, and its delays and loads are that order's.
-7. An order is called saved, and `q` doesn't ask, only if the next start would show it. The program
-   looks at the file only when it starts or saves, so a later change by something else isn't seen.
+7. `q` leaves without asking only if the next start would show this order. The title says "saved" only
+   if that was so at the last look at the file, which is at the start, at a save and at `q`.
 8. What something else has written since the file was opened or saved is replaced only by `R`, from a
    screen that offers it.
 9. Nothing is written unless the engineer presses `s` or `R`.
@@ -47,6 +45,9 @@
   screen that's too small for the title, only the question offers it, and under 36 by 8 nothing does.
 - `R` replaces only the contents that were warned of. If there are others by then, it's refused and
   warns afresh. If the file is missing by then, or back as this copy left it, `R` saves as `s` would.
+- `q` asks if the file isn't, byte for byte, as this copy last opened or saved it, and says whether it
+  was changed, was removed or can't be read. One that has appeared counts as changed, and the question
+  then offers `R`. The title keeps saying so until a save succeeds or another look finds otherwise.
 - A save that fails or is refused says why, and the program stays open. If it came from the question
   at `q`, the question closes.
 - After a save that fails or is refused, the file may hold anything. So no order counts as saved, even
@@ -54,4 +55,4 @@
 - Only the order is read from a file, and its figures are worked out again. A file that isn't a saved
   order, has an unknown field, lacks a figure or doesn't list each routine once is refused, with exit
   code 1.
-- A file of over 1 MiB is neither opened nor replaced.
+- A file of over 1 MiB is neither opened nor replaced, and at `q` it counts as one that can't be read.

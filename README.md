@@ -26,7 +26,7 @@ Space and Down to put Throttle drive after Torque demand, and it takes 1,365 µs
 | `u` | Undo a move |
 | `s` | Save, unless something else has written the file |
 | `R` | Replace what something else wrote, while the title or the question at `q` offers to |
-| `q` | Quit, and ask first if the order has changed or its save failed |
+| `q` | Quit, and ask first if the order has changed, its save failed or the file isn't as it was left |
 
 In a backward pair, ▼ marks the reader and ▲ the writer, and ◆ is a routine that's both. On the
 timeline, █ is a run that carries the reading, ░ is another run of that routine, and a line is a

@@ -1,5 +1,6 @@
 // The state of the interface, and what the engineer can do to it. It knows nothing of the screen.
 import ./controller { Lane, Route, Routine, routes }
+import ./document { Difference }
 import ./order { Order, Place }
 import ./playback { Playhead }
 import ./tracing { Journey }
@@ -11,7 +12,7 @@ pub type RouteIndex = Int where 0 <= it < routes.size
 pub type Playback = stopped | playing(ticks: Size) | paused(ticks: Size)
 
 // What a key asks of the file. Only `replace` may write over what something else wrote.
-pub type Write = save | replace
+pub type Request = look | save | replace
 
 pub data App {
   order: Order,
@@ -20,9 +21,9 @@ pub data App {
   saved: Order?,
   // A save has failed or been refused since the last that succeeded, so the file may hold anything.
   has_failed_save: Bool = false,
-  // What something else was found to have written in the file, which R offers to replace.
-  theirs: List<u8>? = none,
-  // Whether that offer has reached the terminal. Keys that come together have no screen in between.
+  // What had become of the file when it was last looked at.
+  difference: Difference? = none,
+  // Whether the offer of R has reached the terminal. Keys that come together have no frame between.
   is_offer_drawn: Bool = false,
   selected: Routine = :throttle_drive,
   // While the selected routine is held, the arrows move it, and not the selection.
@@ -49,16 +50,23 @@ pub fn App.new(file_name: Str, saved: Order?) -> App {
 pub fn App.baseline(self) -> Order { @saved else Order.initial() }
 
 // Whether the next start might not show this order.
-pub fn App.needs_saving(self) -> Bool { @order != @baseline() or @has_failed_save }
+pub fn App.needs_saving(self) -> Bool {
+  @order != @baseline() or @has_failed_save or @difference is not none
+}
 
 pub fn App.mark_saved(edit self) {
   (@saved, @has_failed_save) = (@order, false)
-  @note_theirs(none)
+  @note_difference(none)
 }
 
 // An offer is to replace just what was found, so other contents need an offer of their own.
-pub fn App.note_theirs(edit self, theirs: List<u8>?) {
-  if theirs != @theirs { (@theirs, @is_offer_drawn) = (theirs, false) }
+pub fn App.note_difference(edit self, difference: Difference?) {
+  if difference != @difference { (@difference, @is_offer_drawn) = (difference, false) }
+}
+
+// What something else was found to have written in the file, which R offers to replace.
+pub fn App.theirs(self) -> [u8]? {
+  if @difference is some(:changed(theirs)) { theirs } else { none }
 }
 
 pub fn App.route(self) -> read Route { routes[@route_index] }

@@ -1,5 +1,6 @@
 // The file that the engineer is working on.
 import io
+import system { FsError }
 import ./order { Order }
 import ./report
 
@@ -28,6 +29,28 @@ pub fn Document.open(path: Path) -> Document {
 }
 
 pub fn Document.order(self) -> Order? { report.decode(try @contents) }
+
+// How the file is no longer as this copy left it.
+pub type Difference = changed(theirs: List<u8>) | removed | unreadable(FsError)
+
+pub fn Document.difference(self) -> Difference? {
+  claim never uses files except [io.stat, io.read]
+
+  seen = {
+    // Reading a pipe would freeze the screen until something wrote to it.
+    if io.stat(@path)?.kind is some(:pipe | :char_device) {
+      return Difference.unreadable(:not_file)
+    }
+
+    read(@path)
+  } catch e {
+    return Difference.unreadable(e.reason)
+  }
+
+  if seen == @contents { return none }
+  bytes = seen else return Difference.removed
+  if @attempt == some(bytes) { none } else { Difference.changed(bytes) }
+}
 
 pub data ChangedElsewhere { theirs: List<u8> }
 

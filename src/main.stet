@@ -6,12 +6,12 @@ import io
 import screen_io { ScreenIo }
 import terminal
 import extra/term_ui as ui
-import ./app { App, Write }
+import ./app { App, Request }
 import ./document { ChangedElsewhere, Document }
 import ./view
 
 // So every write is a whole save, which first looks for someone else's change.
-claim never uses files except [Document.open, Document.save]
+claim never uses files except [Document.open, Document.difference, Document.save]
 
 // Shows how old a sensor reading is by the time it affects an output.
 data Options {
@@ -25,8 +25,19 @@ const time_to_stop = 5s
 
 type State { app: App, document: Document }
 
+// Returns whether it's safe to quit.
+fn use_file(edit app: App, edit file: Document, request: Request) -> Bool {
+  claim result == not app.needs_saving()
+  claim if request is :look { Document.save never called }
+  claim if request is :look and result { Document.difference returned none }
+
+  if request is not :look { return save(edit app, edit file, request) }
+  app.note_difference(file.difference())
+  not app.needs_saving()
+}
+
 // Returns whether the order was saved. If it wasn't, the screen says why.
-fn save(edit app: App, edit file: Document, write: Write) -> Bool {
+fn save(edit app: App, edit file: Document, request: Request) -> Bool {
   // The screen says "saved", and quitting stops asking, only once the file has been written.
   claim if result { Document.save(order: old app.order) returned _ }
   claim app.needs_saving() == not result
@@ -36,17 +47,22 @@ fn save(edit app: App, edit file: Document, write: Write) -> Bool {
   // Only R may replace what something else wrote, and only what the screen has warned of.
   claim before Document.save(_, _, replacing) {
     replacing is none
-      or (write is :replace and old app.is_offer_drawn and replacing == old app.theirs)
+      or (request is :replace and old app.is_offer_drawn and replacing == (old app).theirs())
   }
 
-  replacing = if write is :replace and app.is_offer_drawn { app.theirs } else { none }
+  replacing = if request is :replace and app.is_offer_drawn { copy app.theirs() } else { none }
   file.save(app.order, replacing) catch e {
     app.has_failed_save = true
     match e {
       ChangedElsewhere(change) => {
-        again = if app.theirs is some(earlier) and earlier != change.theirs { " again" } else { "" }
+        again = if app.theirs() is some(earlier) and earlier != change.theirs {
+          " again"
+        } else {
+          ""
+        }
+
         app.warning = "Not saved: something else changed the file{again}."
-        app.note_theirs(change.theirs)
+        app.note_difference(:changed(change.theirs))
       }
       io.Error(problem) => app.warning = "Not saved: {problem.reason}"
     }
@@ -65,7 +81,7 @@ fn run_on_screen(edit state: State) -> ui.Ending {
       with ui.View = edit provider {
         view.show(
           edit draft.app,
-          (edit current, write) => save(edit current, edit draft.document, write),
+          (edit current, request) => use_file(edit current, edit draft.document, request),
         )
       }
     })

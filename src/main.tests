@@ -1,4 +1,5 @@
 // These tests run the real main on a fake terminal. Time is simulated, so waiting takes no time.
+import file_details
 import sockets { FakeSignals }
 import system { FakeDisk, FakeEnv, FakeLog, FakeStdin, FakeStdout }
 import unix { FakeTerminal }
@@ -71,7 +72,7 @@ fn Desk.press(edit self, keys: Str) -> Text {
   frame = @session.render((edit provider) => with ui.View = edit provider {
     view.show(
       edit @state.app,
-      (edit current, write) => save(edit current, edit @state.document, write),
+      (edit current, request) => use_file(edit current, edit @state.document, request),
     )
   })
 
@@ -199,6 +200,13 @@ test "q says just what has become of the file, and asks only for a reason" (
   expect screen.contains("The file was removed.") == is_removed
   expect screen.contains("The file can't be read") == is_denied
   expect not desk.press("\x1b").contains("· saved")
+}
+
+test "q doesn't wait on a pipe that has taken the file's place" {
+  run_as_written()
+  var desk = Desk()
+  file_details.make_pipe("lanes.json", 0o600)
+  expect desk.press("q").contains("The file can't be read: it's a pipe")
 }
 
 test "only s and R write, and only R, from a screen that offers it, replaces another's file" (

@@ -97,7 +97,8 @@ test "one copy doesn't replace what another has saved without a warning" with sc
 
     press(second, "R", "· saved")
     expect read_file("lanes.json") == report.encode(Order.initial())
-    quit(first)
+    press(first, "q", "Something else changed the file.")
+    quit(first, "d")
     quit(second)
   })
 }
@@ -171,11 +172,26 @@ test "R is refused, and warns afresh, if the file has changed since the warning"
     program = open_built_in_file()
     write_file("lanes.json", their_file())
     press(program, "s", "something else changed the file")
+    if each(false, true) { press(program, "q", "before quitting?") }
     write_file("lanes.json", "hello")
-    expect press_and_wait(program, each("R", "RR", "qR")).contains("changed the file again")
+    expect press_and_wait(program, each("R", "RR")).contains("changed the file again")
     expect read_file("lanes.json") == "hello"
 
     press(program, "R", "· saved")
+    expect read_file("lanes.json") == built_in_file()
+  })
+}
+
+test "an R that's typed with q doesn't replace what q has only just found" with scenarios {
+  scenarios.run(main.main, autostart: false, () => {
+    program = open_built_in_file()
+    write_file("lanes.json", their_file())
+    press(program, "s", "R replaces")
+    write_file("lanes.json", "hello")
+    expect press_and_wait(program, "qR").contains("Something else changed the file.")
+    expect read_file("lanes.json") == "hello"
+
+    quit(program, "R")
     expect read_file("lanes.json") == built_in_file()
   })
 }

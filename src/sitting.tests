@@ -1,7 +1,7 @@
 // Runs the view with no terminal, for the tests of what's on the screen.
 import extra/term_ui as ui
 import extra/tui { Frame }
-import ./app { App, Write }
+import ./app { App, Request }
 import ./order { Order }
 import ./playback
 import ./view
@@ -20,13 +20,13 @@ pub fn Sitting.new(order: Order = Order.initial(), size: (Int, Int) = (80, 24)) 
 
 pub fn Sitting.frame(edit self) -> Frame {
   @session.render((edit provider) => with ui.View = edit provider {
-    view.show(edit @state, pretend_to_save)
+    view.show(edit @state, pretend_to_use_file)
   })
 }
 
-fn pretend_to_save(edit state: App, _write: Write) -> Bool {
-  state.mark_saved()
-  true
+fn pretend_to_use_file(edit state: App, request: Request) -> Bool {
+  if request is not :look { state.mark_saved() }
+  not state.needs_saving()
 }
 
 // Returns the text on the screen after these keys.

@@ -1,7 +1,7 @@
 // How the screen is laid out, and what each key does.
 import extra/term_ui as ui
 import extra/tui { Style }
-import ./app { App, Write }
+import ./app { App, Request }
 import ./controller { routes }
 import ./delays_view
 import ./lanes_view
@@ -21,8 +21,8 @@ const min_question_columns = 36
 const min_question_rows = 8
 
 // This runs again after every key or timer, so whatever has to happen once is inside a handler.
-// `save` returns whether it succeeded.
-pub fn show(edit state: App, save: fn(edit App, Write) -> Bool) {
+// `use_file` returns whether it's safe to quit.
+pub fn show(edit state: App, use_file: fn(edit App, Request) -> Bool) {
   var has_room_to_offer = false
   ui.with_size((columns, rows) => {
     has_room_for_panels = columns >= min_columns and rows >= min_rows
@@ -35,7 +35,7 @@ pub fn show(edit state: App, save: fn(edit App, Write) -> Bool) {
 
     if has_room_for_panels {
       panels(state, rows >= rows_for_both)
-      handle_keys(edit state, save)
+      handle_keys(edit state, use_file)
     } else {
       ui.text(
         "This needs a terminal of {min_columns} by {min_rows}. Enlarge it, or press q to quit."
@@ -45,13 +45,13 @@ pub fn show(edit state: App, save: fn(edit App, Write) -> Bool) {
   })
 
   if ui.is_pressed(:char('q')) {
-    if state.needs_saving() { state.is_confirming_quit = true } else { ui.quit() }
+    if use_file(edit state, :look) { ui.quit() } else { state.is_confirming_quit = true }
   }
 
   if state.playback is :playing(_) and ui.every("play", playback.tick) { state.advance_playback() }
-  offers_to_replace = state.theirs is not none and has_room_to_offer
+  offers_to_replace = state.theirs() is not none and has_room_to_offer
   wait_for_offer_to_be_drawn(edit state, offers_to_replace)
-  if state.is_confirming_quit { quit_dialog(edit state, offers_to_replace, save) }
+  if state.is_confirming_quit { quit_dialog(edit state, offers_to_replace, use_file) }
 }
 
 // No time passes between keys that come together, so even the shortest timer waits for a frame.
@@ -72,7 +72,13 @@ fn panels(state: App, has_room_for_both: Bool) {
 }
 
 fn file_status(state: App) -> (Str, Style) {
-  if state.theirs is not none { return ("R replaces what something else wrote", alarm) }
+  match state.difference {
+    some(:changed(_)) => return ("R replaces what something else wrote", alarm)
+    some(:removed) => return ("file removed", alarm)
+    some(:unreadable(_)) => return ("file can't be read", alarm)
+    none => {}
+  }
+
   if state.has_failed_save { return ("not saved", alarm) }
   if state.needs_saving() { return ("changed", caution) }
   (if state.saved is none { "not saved yet" } else { "saved" }, faint)
@@ -87,10 +93,10 @@ fn title_bar(state: App) {
   })
 }
 
-fn handle_keys(edit state: App, save: fn(edit App, Write) -> Bool) {
+fn handle_keys(edit state: App, use_file: fn(edit App, Request) -> Bool) {
   ui.intercept_keys(_ => {
     // A refusal stays until it has been drawn, whatever was typed behind it.
-    if state.theirs is none or state.is_offer_drawn { state.warning.clear() }
+    if state.theirs() is none or state.is_offer_drawn { state.warning.clear() }
     false
   })
 
@@ -111,23 +117,32 @@ fn handle_keys(edit state: App, save: fn(edit App, Write) -> Bool) {
   if ui.is_pressed(:char(',')) { state.step_write(-1) }
   if ui.is_pressed(:char('.')) { state.step_write(1) }
   if ui.is_pressed(:char('u')) { state.undo() }
-  if ui.is_pressed(:char('s')) { _ = save(edit state, :save) }
-  if state.is_offer_drawn and ui.is_pressed(:char('R')) { _ = save(edit state, :replace) }
+  if ui.is_pressed(:char('s')) { _ = use_file(edit state, :save) }
+  if state.is_offer_drawn and ui.is_pressed(:char('R')) { _ = use_file(edit state, :replace) }
 }
 
-fn quit_dialog(edit state: App, offers_to_replace: Bool, save: fn(edit App, Write) -> Bool) {
+// Why q asks, if the reason is in the file.
+fn file_trouble(state: App) -> Text? {
+  match try state.difference {
+    :changed(_) => "Something else changed the file."
+    :removed => "The file was removed."
+    :unreadable(reason) => "The file can't be read: {reason}."
+  }
+}
+
+fn quit_dialog(edit state: App, offers_to_replace: Bool, use_file: fn(edit App, Request) -> Bool) {
   ui.dialog("quit", "Save the new order before quitting?", () => {
-    if state.theirs is not none { ui.text("Something else changed the file.", style: alarm) }
+    if file_trouble(state) is some(trouble) { ui.text(trouble, style: alarm) }
     if offers_to_replace {
       ui.text("R replaces the file.", style: alarm)
       if ui.is_pressed(:char('R'), help: "replace") and state.is_offer_drawn {
-        save_and_quit(edit state, :replace, save)
+        save_and_quit(edit state, :replace, use_file)
       }
     }
 
     // It isn't suggested where it would be refused.
-    if ui.is_pressed(:char('s'), help: if state.theirs is none { "save" } else { "" }) {
-      save_and_quit(edit state, :save, save)
+    if ui.is_pressed(:char('s'), help: if state.theirs() is none { "save" } else { "" }) {
+      save_and_quit(edit state, :save, use_file)
     }
 
     if ui.is_pressed(:char('d'), help: "discard") { ui.quit() }
@@ -136,9 +151,9 @@ fn quit_dialog(edit state: App, offers_to_replace: Bool, save: fn(edit App, Writ
   })
 }
 
-fn save_and_quit(edit state: App, write: Write, save: fn(edit App, Write) -> Bool) {
+fn save_and_quit(edit state: App, request: Request, use_file: fn(edit App, Request) -> Bool) {
   state.is_confirming_quit = false
-  if save(edit state, write) { ui.quit() }
+  if use_file(edit state, request) { ui.quit() }
 }
 
 fn status_line(state: App, has_room_for_both: Bool) {

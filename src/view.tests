@@ -201,8 +201,7 @@ test "q asks first only if the order has changed, and Esc goes back" {
 // Returns whether R worked, which it may only if the screen said so.
 fn try_to_replace(size: (Int, Int), is_asked: Bool) -> Bool {
   var sitting = Sitting(size: size)
-  sitting.state.has_failed_save = true
-  sitting.state.note_theirs(copy "hello".bytes)
+  sitting.state.note_difference(:changed(copy "hello".bytes))
   screen = sitting.press(if is_asked { "q" } else { "" })
   _ = sitting.wait(1s)
   _ = sitting.press("R")
