@@ -271,6 +271,56 @@ test "a file that appears counts as changed, even if R is typed with the q" with
   })
 }
 
+test "a file whose order was edited has its figures mended by one s" with scenarios {
+  scenarios.run(main.main, autostart: false, () => {
+    edited = built_in_file()
+      .replace(`"air_model",`, "")
+      .replace(`"injector_drive"`, `"injector_drive", "air_model"`)
+    write_file("lanes.json", edited)
+    program = start()
+    expect title(program).contains("· figures out of date")
+    press(program, "q", "The file has figures out of date.")
+    expect read_file("lanes.json") == edited
+
+    quit(program, "s")
+    mended = read_file("lanes.json") else panic("it was saved")
+    for load in ["100.000", "12.500", "4.770"] { expect mended.contains(`"load_percent": ` + load) }
+    expect mended.count(`"is_overloaded": true`) == 3 and mended.count(`"longest_us": null`) == 8
+    expect title(start()).contains("· saved")
+  })
+}
+
+test "one wrong figure is out of date until a save succeeds" with scenarios {
+  scenarios.run(main.main, autostart: false, () => {
+    write_file("lanes.json", built_in_file().replace("10445", "10444"))
+    program = start()
+    expect title(program).contains("· figures out of date")
+    press(program, mend_the_pair, "· changed · figures out of date")
+    press(program, "u", "lanes.json · figures out of date")
+    press(program, "s", "· saved")
+    expect read_file("lanes.json") == built_in_file()
+    quit(program)
+  })
+}
+
+test "spacing, the order of fields and trailing zeros don't put a file out of date" with scenarios {
+  scenarios.run(main.main, autostart: false, () => {
+    one_line = built_in_file().words().list().join("").replace("49.500", "49.5")
+    reordered = one_line.replace(
+      `"load_percent":49.5,"is_overloaded":false`,
+      `"is_overloaded":false,"load_percent":49.5`,
+    )
+    expect reordered != one_line
+
+    text = each(one_line, reordered)
+    write_file("lanes.json", text)
+    program = start()
+    expect title(program).contains("· saved")
+    quit(program)
+    expect read_file("lanes.json") == text
+  })
+}
+
 test "of two copies that save at the same time, just one succeeds" with scenarios {
   scenarios.run(main.main, autostart: false, () => {
     copies = [start(), start()]
