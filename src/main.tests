@@ -5,7 +5,7 @@ import system { FakeDisk, FakeEnv, FakeLog, FakeStdin, FakeStdout }
 import unix { FakeTerminal }
 import ./order { Order }
 import ./report
-import ./samples { order_with }
+import ./samples { Move, order_with, orders_after }
 import ./sitting { down, up }
 
 with Env = FakeEnv.new(),
@@ -148,16 +148,81 @@ fn order_at_next_start() -> Order? {
   (file.order() catch _ { return none }) else Order.initial()
 }
 
+table other_value(field: Str, value: Str) -> Text? {
+  `"load_percent"`              | _      => value.replace(".", "1.")
+  `"is_overloaded"`             | "true" => "false"
+  `"is_overloaded"`             | _      => "true"
+  `"ends_us"` or `"longest_us"` | "null" => "0"
+  `"ends_us"` or `"longest_us"` | _      => "{value}1"
+  `"writer"` or `"reader"`      | _      => `"fan_control"`
+  `"sensor"` or `"output"`      | _      => `"fuel_trim"`
+  `"backward_pairs"`            | "[]"   => `[{"writer": "heat_model", "reader": "fan_control"}]`
+  `"delays"`                    | "[]"   => `[{"sensor": "coolant", "output": "fan"}]`
+  _                             | _      => none
+}
+
+// The order's file with one figure wrong, for each figure in turn.
+fn spoiled_files(order: Order) -> List<Text> {
+  saved = report.encode(order)
+  lines = saved.lines()
+  var files = List<Text>()
+  for at, line in lines {
+    (field, some(rest)) = line.trim().cut_text(": ") else continue
+    value = rest.trim_suffix(",")
+    spoiled = "{field}: {other_value(field, value) else continue}{rest[value.size..]}"
+    files.push([lines[..at].join("\n"), spoiled, lines[at + 1..].join("\n")].join("\n"))
+  }
+
+  files.filter(file => without_spaces(file.bytes) != without_spaces(saved.bytes))
+}
+
+fn without_spaces(text: [u8]) -> List<u8> { text.filter(byte => not byte.is_space()) }
+
+fn expect_to_be_out_of_date(file: Str) {
+  io.save("lanes.json", file)
+  var desk = Desk()
+  expect desk.press("").contains("lanes.json · figures out of date")
+  expect desk.press("q").contains("The file has figures out of date.")
+}
+
+test "every figure in a file is checked" {
+  run_as_written()
+  files = spoiled_files(each(Order.initial(), order_with([:heat_model], [])))
+  expect files.size >= 3 * 3 + 8 * 3  // Each lane and each delay has at least three.
+  for file in files { expect_to_be_out_of_date(file) }
+}
+
+test "any order's own file is called saved, and isn't once a figure is wrong" (
+  moves: List<Move>,
+  choice: Size,
+) {
+  run_as_written()
+  for order in orders_after(moves) {
+    io.save("lanes.json", report.encode(order))
+    var desk = Desk()
+    expect desk.press("").contains("· saved")
+
+    files = spoiled_files(order)
+    expect_to_be_out_of_date(files[choice % files.size])
+  }
+}
+
 fn has_title(screen: Str) -> Bool { screen.contains("Control Loop Lanes") }
 
 fn is_asking(screen: Str) -> Bool { screen.contains("before quitting?") }
 
-test "an order is called saved, and q doesn't ask, only if the next start would show it" (
+test "an order is called saved, and q doesn't ask, only if the file has it and its own figures" (
   has_file: Bool,
+  spoiled_figure: Size?,
   steps: Steps,
 ) {
   run_as_written()  // The steps choose the disk's faults, and the test's own reads have to work.
-  if has_file { io.save("lanes.json", report.encode(Order.initial())) }
+  if has_file {
+    spoiled = spoiled_files(Order.initial())
+    text = spoiled_figure.map(at => copy spoiled[at % spoiled.size])
+    io.save("lanes.json", text else report.encode(Order.initial()))
+  }
+
   var desk = Desk(), screen = desk.press("")
 
   // Nothing watches the file, so the title can't know of a change until the next s or q.
@@ -168,7 +233,9 @@ test "an order is called saved, and q doesn't ask, only if the next start would 
     if step.is_elsewhere() { has_unseen_change = true }
     if step.keys() is [:save, ..] and has_title(screen) { has_unseen_change = false }
     if desk.session.has_quit() or (screen.contains("· saved") and not has_unseen_change) {
-      expect order_at_next_start() == desk.state.app.order
+      order = desk.state.app.order
+      expect order_at_next_start() == order
+      if file_now() is some(bytes) { expect bytes == report.encode(order).into_bytes() }
     }
 
     if desk.session.has_quit() { return }
