@@ -2,8 +2,8 @@
 
 ## Open questions about the spec
 
-- **Should a file that was edited by hand count as saved?** Here it does. The screen's figures are
-  right, but the file keeps its old delays and loads until `s` is pressed, and `q` doesn't ask.
+- **Should a file open if a figure isn't even of the right kind,** such as a delay of 10445.5, a load
+  of 49.5001 or a pair that names no routine? Here it's refused, since it isn't in the file's format.
 
 ## Rules that must always hold
 
@@ -15,8 +15,9 @@
 4. Every backward pair is pointed out, and each really costs its value one whole cycle.
 5. Moving a routine never loses one, doubles one or disturbs the order of the others.
 6. A saved file opens to the order that was saved, and its delays and loads are that order's.
-7. `q` leaves without asking only if the next start would show this order. The title says "saved" only
-   if that was so at the last look at the file, which is at the start, at a save and at `q`.
+7. `q` leaves without asking only if the next start would show this order, and any file has that
+   order's own figures. The title says "saved" only if that was so at the last look at the file, which
+   is at the start, at a save and at `q`.
 8. What something else has written since the file was opened or saved is replaced only by `R`, from a
    screen that offers it.
 9. Nothing is written unless the engineer presses `s` or `R`.
@@ -52,7 +53,10 @@
   at `q`, the question closes.
 - After a save that fails or is refused, the file may hold anything. So no order counts as saved, even
   one that's undone to, until a save succeeds.
-- Only the order is read from a file, and its figures are worked out again. A file that isn't a saved
-  order, has an unknown field, lacks a figure or doesn't list each routine once is refused, with exit
-  code 1.
+- The screen's figures are always worked out from the order. If any in the opened file isn't what a
+  save would write, the title says "figures out of date" and `q` asks, until a save succeeds.
+- Spacing, the order of fields, and 49.5 for 49.500 aren't differences. The order of a lane's delays or
+  backward pairs is one. An end or a delay's time that's left out is read as null.
+- A file that isn't a saved order, has an unknown field, lacks any other field or doesn't list each
+  routine once is refused, with exit code 1.
 - A file of over 1 MiB is neither opened nor replaced, and at `q` it counts as one that can't be read.

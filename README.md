@@ -26,14 +26,15 @@ Space and Down to put Throttle drive after Torque demand, and it takes 1,365 µs
 | `u` | Undo a move |
 | `s` | Save, unless something else has written the file |
 | `R` | Replace what something else wrote, while the title or the question at `q` offers to |
-| `q` | Quit, and ask first if the order has changed, its save failed or the file isn't as it was left |
+| `q` | Quit, and ask first if the order isn't saved, or the file is out of date or isn't as it was left |
 
 In a backward pair, ▼ marks the reader and ▲ the writer, and ◆ is a routine that's both. On the
 timeline, █ is a run that carries the reading, ░ is another run of that routine, and a line is a
 wait. The line is double if a backward pair causes it.
 
 The file is JSON. For each lane it has the routines in order, the load, whether it's overloaded, when
-it ends, its backward pairs, and the longest delay to each output that it writes.
+it ends, its backward pairs, and the longest delay to each output that it writes. If you edit it by
+hand, the title says "figures out of date" until `s` has put them right.
 
 ## What's proved
 

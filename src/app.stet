@@ -19,6 +19,8 @@ pub data App {
   file_name: Text,
   // The order that was last opened or saved, or none if there's no file yet.
   saved: Order?,
+  // The file was opened with figures that aren't its order's, and no save has succeeded since.
+  has_stale_figures: Bool = false,
   // A save has failed or been refused since the last that succeeded, so the file may hold anything.
   has_failed_save: Bool = false,
   // What had become of the file when it was last looked at.
@@ -42,20 +44,20 @@ pub data App {
   warning: Text = "",
 }
 
-pub fn App.new(file_name: Str, saved: Order?) -> App {
-  App { order: saved else Order.initial(), file_name, saved }
+pub fn App.new(file_name: Str, saved: Order?, has_stale_figures: Bool = false) -> App {
+  App { order: saved else Order.initial(), file_name, saved, has_stale_figures }
 }
 
 // Each delay is shown with its change from this order.
 pub fn App.baseline(self) -> Order { @saved else Order.initial() }
 
-// Whether the next start might not show this order.
+// Whether the next start might not show this order, or the file might not have its figures.
 pub fn App.needs_saving(self) -> Bool {
-  @order != @baseline() or @has_failed_save or @difference is not none
+  @order != @baseline() or @has_stale_figures or @has_failed_save or @difference is not none
 }
 
 pub fn App.mark_saved(edit self) {
-  (@saved, @has_failed_save) = (@order, false)
+  (@saved, @has_stale_figures, @has_failed_save) = (@order, false, false)
   @note_difference(none)
 }
 

@@ -30,6 +30,10 @@ pub fn Document.open(path: Path) -> Document {
 
 pub fn Document.order(self) -> Order? { report.decode(try @contents) }
 
+pub fn Document.has_stale_figures(self) -> Bool {
+  @contents is some(bytes) and not report.is_up_to_date(bytes, report.decode(bytes))
+}
+
 // How the file is no longer as this copy left it.
 pub type Difference = changed(theirs: List<u8>) | removed | unreadable(FsError)
 

@@ -25,6 +25,11 @@ const time_to_stop = 5s
 
 type State { app: App, document: Document }
 
+// Fails if the file doesn't hold a saved order.
+fn State.new(file_name: Str, take file: Document) -> State {
+  State { app: App.new(file_name, file.order(), file.has_stale_figures()), document: file }
+}
+
 // Returns whether it's safe to quit.
 fn use_file(edit app: App, edit file: Document, request: Request) -> Bool {
   claim result == not app.needs_saving()
@@ -96,11 +101,10 @@ pub fn main() -> u8 {
   options = cli.read<Options>("lanes") catch e { return cli.report(e) }
   path: Path = if options.file is some(named) { named.path() } else { "lanes.json" }
   file = Document.open(path) catch e { return io.report(1, "lanes: {e}") }
-  saved = file.order() catch e {
+  var state = State(path.display(), file) catch e {
     return io.report(1, "lanes: {path.display()} doesn't hold a saved order: {e}")
   }
 
-  var state = State { app: App.new(path.display(), saved), document: file }
   ending = run_on_screen(edit state) catch e {
     return io.report(1, "lanes: can't use the terminal: {e}")
   }

@@ -52,8 +52,7 @@ data Desk {
 }
 
 fn Desk.new() -> Desk {
-  file = Document.open("lanes.json")
-  state = State { app: App.new("lanes.json", file.order()), document: file }
+  state = State("lanes.json", Document.open("lanes.json"))
   Desk { state, session: ui.Session.new((80, 24)), ours: file_now() }
 }
 
@@ -149,11 +148,11 @@ fn order_at_next_start() -> Order? {
 }
 
 table other_value(field: Str, value: Str) -> Text? {
-  `"load_percent"`              | _      => value.replace(".", "1.")
+  `"load_percent"`              | _      => value[..value.size - 1] + "1"
   `"is_overloaded"`             | "true" => "false"
   `"is_overloaded"`             | _      => "true"
   `"ends_us"` or `"longest_us"` | "null" => "0"
-  `"ends_us"` or `"longest_us"` | _      => "{value}1"
+  `"ends_us"` or `"longest_us"` | _      => value[..value.size - 1] + "1"
   `"writer"` or `"reader"`      | _      => `"fan_control"`
   `"sensor"` or `"output"`      | _      => `"fuel_trim"`
   `"backward_pairs"`            | "[]"   => `[{"writer": "heat_model", "reader": "fan_control"}]`

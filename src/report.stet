@@ -111,4 +111,15 @@ pub fn decode(bytes: [u8]) -> Order {
   Order.from_lanes([lanes[0].routines, lanes[1].routines, lanes[2].routines])
 }
 
-pub proof fn a_saved_order_opens_as_it_was(order: Order) { claim decode(encode(order)) == order }
+// Whether the file says just what a save of that order would, however it's laid out.
+pub fn is_up_to_date(bytes: [u8], order: Order) -> Bool {
+  claim if succeeds and result { json.means_as_saved(json.unmarked(bytes), Report(order)) }
+  claim never panics
+
+  json.decode_saved<Report>(bytes) == Report(order)
+}
+
+pub proof fn a_saved_order_opens_as_it_was(order: Order) {
+  claim decode(encode(order)) == order
+  claim is_up_to_date(encode(order), order)
+}

@@ -71,7 +71,7 @@ fn panels(state: App, has_room_for_both: Bool) {
   status_line(state, has_room_for_both)
 }
 
-fn file_status(state: App) -> (Str, Style) {
+fn file_status(state: App) -> (Text, Style) {
   match state.difference {
     some(:changed(_)) => return ("R replaces what something else wrote", alarm)
     some(:removed) => return ("file removed", alarm)
@@ -79,8 +79,10 @@ fn file_status(state: App) -> (Str, Style) {
     none => {}
   }
 
-  if state.has_failed_save { return ("not saved", alarm) }
-  if state.needs_saving() { return ("changed", caution) }
+  stale = if state.has_stale_figures { " · figures out of date" } else { "" }
+  if state.has_failed_save { return ("not saved{stale}", alarm) }
+  if state.order != state.baseline() { return ("changed{stale}", caution) }
+  if state.has_stale_figures { return ("figures out of date", caution) }
   (if state.saved is none { "not saved yet" } else { "saved" }, faint)
 }
 
@@ -123,10 +125,12 @@ fn handle_keys(edit state: App, use_file: fn(edit App, Request) -> Bool) {
 
 // Why q asks, if the reason is in the file.
 fn file_trouble(state: App) -> Text? {
-  match try state.difference {
-    :changed(_) => "Something else changed the file."
-    :removed => "The file was removed."
-    :unreadable(reason) => "The file can't be read: {reason}."
+  match state.difference {
+    some(:changed(_)) => "Something else changed the file."
+    some(:removed) => "The file was removed."
+    some(:unreadable(reason)) => "The file can't be read: {reason}."
+    none if state.has_stale_figures => "The file has figures out of date."
+    none => none
   }
 }
 
