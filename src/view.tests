@@ -225,6 +225,19 @@ test "the question offers R on a screen that's too small for the title" {
   expect not try_to_replace(each((35, 8), (36, 7), (10, 3)), is_asked: true)
 }
 
+test "an offer that has left the screen has to be drawn again before R works" {
+  var sitting = Sitting()
+  sitting.state.note_difference(:changed(copy "hello".bytes))
+  expect sitting.wait(1s).contains("R replaces")
+  sitting.session.resize((60, 15))
+  expect not sitting.press("").contains("R replaces")
+  expect sitting.press("qR").contains("R replaces") and sitting.state.needs_saving()
+
+  _ = sitting.wait(1s)
+  _ = sitting.press("R")
+  expect sitting.session.has_quit() and not sitting.state.needs_saving()
+}
+
 test "the timeline shows the lanes taking turns, and a backward pair's long wait" {
   var sitting = Sitting()
   expect sitting.press("t").contains("""

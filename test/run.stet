@@ -16,7 +16,8 @@ fn wait_for(terminal: net.Conn, edit screen: tui.Pane, text: Str) {
 }
 
 // Waits for each text in turn and types its keys, the last of which have to end the program.
-fn converse(command: exec.Command, steps: [(Str, Str)]) {
+// Any `theirs` is written to lanes.json once the program has opened it.
+fn converse(command: exec.Command, steps: [(Str, Str)], theirs: Str? = none) {
   options = exec.Start {
     input: :terminal,
     output: :terminal,
@@ -28,8 +29,9 @@ fn converse(command: exec.Command, steps: [(Str, Str)]) {
   :started(child) = exec.start(command, options) else panic("it didn't start")
   terminal = Exec.stream(child, :input) else panic("it has no terminal")
   var screen = tui.Pane.new(80, 24, 0)
-  for (text, keys) in steps {
+  for at, (text, keys) in steps {
     wait_for(terminal, edit screen, text)
+    if at == 0 and theirs is some(contents) { io.save("lanes.json", contents) }
     terminal.add(keys.bytes)
   }
 
@@ -58,4 +60,16 @@ fn main() {
     ("OVERLOADED", "qs"),
   ])
   expect_saved("orders/hot.json", `"is_overloaded": true`)
+
+  // Mend a wrong figure, in the largest file that can be opened.
+  io.save("lanes.json", io.read_text("lanes.json").replace("1365", "1364").pad_end(1 << 20))
+  converse(program, [("· figures out of date", "q"), ("The file has figures out of date.", "s")])
+  expect_saved("lanes.json", `"longest_us": 1365`)
+
+  // On a real terminal too, R counts only once its offer has been drawn.
+  theirs = io.read_text("orders/hot.json").pad_end(1 << 20)
+  converse(program, [("· saved", "sssRqR"), ("R replaces the file.", "d")], theirs)
+  expect_saved("lanes.json", theirs)
+  converse(program, [("· saved", "q"), ("R replaces the file.", "R")], "hello")
+  expect_saved("lanes.json", `"is_overloaded": true`)
 }
