@@ -62,10 +62,13 @@ These hold for every order.
   moving one keeps the order of the others.
 - The text of a saved file gives each lane its own routines, load, overload mark, end and backward
   pairs, and the delays of just the routes whose output it writes. It reads back as the same order.
+- The check for figures that are out of date passes every saved file, and passes a file only if it reads
+  as just what a save of its order would.
 - Files are only written by a save, and after a save the order counts as saved only if it succeeded.
+  The look at the file that `q` takes never saves.
 
 The proofs stop at the figures and at the file's text. They take the routes as given, and don't cover
-drawing, which could still panic, or what the disk does.
+drawing, which could still panic, what the disk does, or which file a save may write over.
 
 ## What's only tested
 
@@ -76,10 +79,15 @@ Most of these use generated orders, with and without overloads, and a few extrem
 - That the screen shows the right figures. When each lane ends, each wait and run of a breakdown,
   every cell of the timeline and each stage of its playback are compared with the same model, at 80
   columns, and the timeline at three wider sizes too. The loads, the changes in the delays and the
-  marks of backward pairs are worked out again from the order. Colors aren't tested.
+  marks of backward pairs are worked out again from the order.
+- That in the list of delays, a delay that grew is red, one that shrank is green, and the traced route
+  alone is underlined. The other panels' colors aren't tested.
 - Finding the routes from sensors to outputs.
 - The keys. Selecting, moving, undoing, saving and quitting are compared with a plain model.
 - That a save succeeds when it should, and that the file's text gets to the disk and back, including a
   crash or a power cut during a save, and two copies saving at once.
-- That the title and `q` tell the truth about the file, after any mix of moves, undos, failed saves and
-  writes by something else, and that such a write is replaced only from a screen that warns of it.
+- That the title and `q` tell the truth about the file, after any mix of moves, undos and failed saves,
+  and whether it has wrong figures, was changed, was removed or can't be read.
+- That only `s` and `R` write, and that what something else wrote is replaced only by `R`, from a screen
+  that has offered it, even if keys are typed in a burst. A save can't see a write in the instant before
+  its own takes effect, unless that comes from another copy of this program.
