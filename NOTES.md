@@ -2,8 +2,7 @@
 
 ## Open questions about the spec
 
-- **Should a file open if a figure isn't even of the right kind,** such as a delay of 10445.5, a load
-  of 49.5001 or a pair that names no routine? Here it's refused, since it isn't in the file's format.
+None.
 
 ## Rules that must always hold
 
@@ -14,13 +13,18 @@
    never is.
 4. Every backward pair is pointed out, and each really costs its value one whole cycle.
 5. Moving a routine never loses one, doubles one or disturbs the order of the others.
-6. A saved file opens to the order that was saved, and its delays and loads are that order's.
-7. `q` leaves without asking only if the next start would show this order, and any file has that
-   order's own figures. The title says "saved" only if that was so at the last look at the file, which
-   is at the start, at a save and at `q`.
+6. A saved file opens to the order and the budgets that were saved, and its figures are theirs.
+7. `q` leaves without asking only if the next start would show this order and these budgets, and any
+   file has their own figures. The title says "saved" only if that was so at the last look at the file,
+   which is at the start, at a save and at `q`.
 8. What something else has written since the file was opened or saved is replaced only by `R`, from a
    screen that offers it.
 9. Nothing is written unless the engineer presses `s` or `R`.
+10. No change at a sensor waits longer than the route's response time, and some change waits that long.
+11. A budget is called met, on the screen or in a saved file, exactly when the route has a response
+    time and that's at most the budget.
+12. `f` never overloads a lane, breaks a met budget or alters a budget, and it finds a qualifying order
+    whenever there's one within two moves. It never implies that no better order exists.
 
 ## Other rules
 
@@ -33,13 +37,31 @@
   sensor to the end of the one that wrote the output. A reading that's used for several writes counts
   until the last of them. The time that a change in the world waits to be read, and the time that an
   output is held, aren't counted.
+- A response time does count the wait to be read. It runs from a change at the sensor to the end of the
+  first write that uses a reading taken after it. A change at the very moment of a read misses it.
 - The routines are built in. Only their lanes and their order change.
-- A route through an overloaded lane has no delay. It's shown as "overloaded" and saved as null. An
-  overloaded order can still be saved.
+- A route through an overloaded lane has no delay or response time. Each is shown as "overloaded" and
+  saved as null. An overloaded order can still be saved.
 - A lane's load is its own work over its period. When it "ends" counts interruptions too.
 - Only two routines in the same lane can be a backward pair. A wait between lanes is just a wait.
-- A delay's change is from the saved order, or from the built-in one until there's a file.
-- Ctrl-C (exit code 130) or a signal drops unsaved moves.
+- The change in a delay or a response time is from the saved order, or from the built-in one until
+  there's a file.
+- If the timeline has taken the place of the delays, `v` shows the response times at once.
+- A budget is a whole number of µs from 1 to 1,000,000. In its field, digits and Backspace edit, Enter
+  sets it, Enter on nothing removes it, and Esc cancels. A number out of range is refused and stays in
+  the field. Any other key but Ctrl-C does nothing there, and nor does a paste.
+- On a screen that's too small, an open field waits out of sight, and `q` works as that screen says.
+- Changing a budget is one step for `u`, and so is all that one `f` moves. Undoing either leaves the
+  selection and the traced route alone. Entering the budget that a route already has isn't a step.
+- For `f`, a move takes one routine to any place in any lane, and the order between two moves may be
+  overloaded. An order's excess is the sum of the amounts by which it misses budgets. It qualifies if
+  its excess is smaller than now, no lane is overloaded, no met budget becomes missed, and no route
+  without a budget more than doubles its response time.
+- `f` takes the least excess, then the fewest moves, then the least sum of the eight response times.
+  Where two neighbors change places, it names just one of them as moved.
+- If `f` changes nothing, it gives the first reason that applies: a lane is overloaded, no budget is
+  missed (as when there are none), or no order within two moves qualifies.
+- Ctrl-C (exit code 130) or a signal drops unsaved moves and budgets.
 - If the file holds what something else wrote, `s` is refused, and the title and the question at `q`
   then offer `R`. `s` does write a file that's missing, or that's back as this copy left it.
 - `R` does nothing unless its offer has been drawn, so `sR` typed in one burst replaces nothing. On a
@@ -53,10 +75,13 @@
   at `q`, the question closes.
 - After a save that fails or is refused, the file may hold anything. So no order counts as saved, even
   one that's undone to, until a save succeeds.
-- The screen's figures are always worked out from the order. If any in the opened file isn't what a
-  save would write, the title says "figures out of date" and `q` asks, until a save succeeds.
+- The screen's figures are always worked out from the order and the budgets. If any in the opened file
+  isn't what a save would write, the title says "figures out of date" and `q` asks, until a save
+  succeeds. So it does if a `response_us` or an `is_met` is left out, even one that would be null.
 - Spacing, the order of fields, and 49.5 for 49.500 aren't differences. The order of a lane's delays or
-  backward pairs is one. An end or a delay's time that's left out is read as null.
+  backward pairs is one, and so is the order of the budgets. An `ends_us` or a `longest_us` that's left
+  out is read as null, and a file without `budgets` has none.
 - A file that isn't a saved order, has an unknown field, lacks any other field or doesn't list each
-  routine once is refused, with exit code 1.
+  routine once is refused, with exit code 1. So is one with a figure of the wrong kind, such as
+  10445.5, or with a budget that's for an unknown route, out of range or given twice.
 - A file of over 1 MiB is neither opened nor replaced, and at `q` it counts as one that can't be read.
