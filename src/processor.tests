@@ -90,6 +90,21 @@ pub fn Recording.ages(self, route: [Routine]) -> List<Int> {
   @trails(route).map(trail => trail.age())
 }
 
+// The longest wait from a change at the sensor, in any microsecond of one pattern, to the end of
+// the first write whose reading was taken after it. The recording has to be 600 ms long.
+pub fn Recording.response_time(self, order: Order, route: [Routine]) -> Int? {
+  if @is_late_on(order, route) { return none }
+
+  trails = @trails(route)
+  var longest = 0, first = 0
+  for change in 100_000..200_000 {
+    while trails[first].read_at() <= change { first += 1 }
+    longest = max(longest, trails[first].written_at() - change)
+  }
+
+  longest
+}
+
 pub fn Recording.is_late_on(self, order: Order, route: [Routine]) -> Bool {
   route.any(routine => @late_lanes.has(order.place(routine).lane))
 }

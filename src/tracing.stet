@@ -24,8 +24,8 @@ pub fn turn_seen(writer: Timing, moment: Int) -> Int {
   (moment - writer.end).floor_div(writer.lane.period)
 }
 
-spec fn start_in(timing: Timing, turn: Int) -> Int { turn * timing.lane.period + timing.start }
-spec fn end_in(timing: Timing, turn: Int) -> Int { turn * timing.lane.period + timing.end }
+pub spec fn start_in(timing: Timing, turn: Int) -> Int { turn * timing.lane.period + timing.start }
+pub spec fn end_in(timing: Timing, turn: Int) -> Int { turn * timing.lane.period + timing.end }
 
 // The timings of the routines along a route, from the sensor's reader to the output's writer.
 pub type Chain = List<Timing> where 0 < it.size <= Routine.all.size
@@ -113,7 +113,7 @@ spec fn is_run_of(timing: Timing, run: Run) -> Bool {
 }
 
 // When the reading behind that turn's output was taken.
-spec fn sensor_read_at(timings: [Timing], turn: Int) -> Int {
+pub spec fn sensor_read_at(timings: [Timing], turn: Int) -> Int {
   last = timings.last() else return 0
   start = start_in(last, turn)
   if timings.size == 1 { return start }
