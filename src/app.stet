@@ -34,6 +34,8 @@ pub data App {
   route_index: RouteIndex = 3,
   // On a short screen, the timeline takes the place of the delays.
   shows_timeline: Bool = false,
+  // The response times take the place of the delays, on a screen of any height.
+  shows_responses: Bool = false,
   // Which write of the output the timeline shows, counted from the slowest.
   write_offset: Int = 0,
   playback: Playback = :stopped,
@@ -81,6 +83,16 @@ pub fn App.choose_route(edit self, index: RouteIndex) {
 // Goes round from the last route to the first, or back.
 pub fn App.step_route(edit self, steps: Int) {
   @choose_route((@route_index + steps).floor_mod(routes.size))
+}
+
+// Response times that the timeline has covered count as hidden.
+pub fn App.are_responses_in_view(self, has_room_for_both: Bool) -> Bool {
+  @shows_responses and (has_room_for_both or not @shows_timeline)
+}
+
+pub fn App.toggle_responses(edit self, has_room_for_both: Bool) {
+  @shows_responses = not @are_responses_in_view(has_room_for_both)
+  if @shows_responses { @shows_timeline = false }
 }
 
 // The journey that the timeline shows, or none if the route passes through an overloaded lane.

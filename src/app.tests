@@ -3,7 +3,7 @@ import ./samples
 import ./sitting { Sitting, down, left, right, up }
 
 type Press = arrow(Direction) | space | escape | undo | save | quit_and_go_back | look_around(Look)
-type Look = next_route | timeline | play | later_write
+type Look = next_route | timeline | responses | play | later_write
 
 type Lanes = [List<Routine>; 3]
 
@@ -66,6 +66,7 @@ table key_for(press: Press) -> Str {
   :quit_and_go_back          => "q"
   :look_around(:next_route)  => "\t"
   :look_around(:timeline)    => "t"
+  :look_around(:responses)   => "v"
   :look_around(:play)        => "p"
   :look_around(:later_write) => "."
 }

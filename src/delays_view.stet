@@ -6,21 +6,27 @@ import ./backward { Pair }
 import ./breakdown
 import ./controller { Route, routes }
 import ./look { alarm, caution, faint, lane_style, micros, plain, strong }
+import ./order { Order }
 import ./tracing
 
-pub fn show(state: App) {
+pub fn show(state: App, footer: fn()) {
   ui.row(height: :fixed(routes.size + 2), () => {
-    ui.panel("Longest delay in µs, and its change", width: :fixed(41), () => {
-      for index, route in routes { delay_row(state, index, route) }
-    })
-
+    list_routes(state, "Longest delay in µs, and its change", tracing.delay, footer)
     ui.panel("{state.route().title()} at its slowest", width: :fill, () => show_legs(state))
   })
 
-  ui.column(height: :fixed(2), () => explain_backward_pair(state))
+  show_backward_pair(state)
 }
 
-fn delay_row(state: App, index: Size, route: Route) {
+// A panel with one of each route's times, and its change.
+pub fn list_routes(state: App, title: Str, time_of: fn(Order, Route) -> Int?, footer: fn()) {
+  ui.panel(title, width: :fixed(41), () => {
+    for index, route in routes { route_row(state, index, route, time_of) }
+    footer()
+  })
+}
+
+fn route_row(state: App, index: Size, route: Route, time_of: fn(Order, Route) -> Int?) {
   title_style = if index == state.route_index {
     Style { bold: true, underline: true }
   } else {
@@ -37,9 +43,9 @@ fn delay_row(state: App, index: Size, route: Route) {
     },
   ]
 
-  if tracing.delay(state.order, route) is some(delay) {
-    runs.push(Run { text: delay.with_commas().pad_start(8), style: strong })
-    if tracing.delay(state.baseline(), route) is some(before) { runs.push(change(delay - before)) }
+  if time_of(state.order, route) is some(time) {
+    runs.push(Run { text: time.with_commas().pad_start(8), style: strong })
+    if time_of(state.baseline(), route) is some(before) { runs.push(change(time - before)) }
   } else {
     runs.push(Run { text: " overloaded", style: alarm })
   }
@@ -73,6 +79,10 @@ fn show_legs(state: App) {
 
 fn columns(lane: Str, wait: Str, run: Str) -> Text {
   lane.pad_start(7) + wait.pad_start(7) + run.pad_start(7)
+}
+
+pub fn show_backward_pair(state: App) {
+  ui.column(height: :fixed(2), () => explain_backward_pair(state))
 }
 
 // There's room for one pair, so this prefers the selected routine's, and then the chosen route's.

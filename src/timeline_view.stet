@@ -35,11 +35,15 @@ fn Axis.new(from: Int, to: Int, columns: Size) -> Axis {
 fn Axis.moment(self, column: Int) -> Int { @start + column * @scale }
 fn Axis.column(self, moment: Int) -> Int { (moment - @start).floor_div(@scale) }
 
-pub fn show(state: App) {
+pub fn show(state: App, footer: fn()) {
   title = "{state.route().title()} on the timeline"
   ui.panel(title, height: :fixed(10), () => {
-    journey = state.journey() else return ui.text(look.no_delay, style: alarm)
-    ui.canvas((edit frame) => draw(edit frame, state, journey))
+    ui.column(height: :fill, () => {
+      journey = state.journey() else return ui.text(look.no_delay, style: alarm)
+      ui.canvas((edit frame) => draw(edit frame, state, journey))
+    })
+
+    footer()
   })
 
   ui.column(height: :fixed(2), () => if state.journey() is some(journey) {

@@ -7,6 +7,7 @@ import ./delays_view
 import ./lanes_view
 import ./look { alarm, caution, faint, strong }
 import ./playback
+import ./responses_view
 import ./timeline_view
 
 // On a smaller screen, figures would lose digits, and routines would be moved out of sight.
@@ -35,7 +36,7 @@ pub fn show(edit state: App, use_file: fn(edit App, Request) -> Bool) {
 
     if has_room_for_panels {
       panels(state, rows >= rows_for_both)
-      handle_keys(edit state, use_file)
+      handle_keys(edit state, rows >= rows_for_both, use_file)
     } else {
       ui.text(
         "This needs a terminal of {min_columns} by {min_rows}. Enlarge it, or press q to quit."
@@ -66,8 +67,16 @@ fn wait_for_offer_to_be_drawn(edit state: App, offers_to_replace: Bool) {
 fn panels(state: App, has_room_for_both: Bool) {
   title_bar(state)
   lanes_view.show(state)
-  if has_room_for_both or not state.shows_timeline { delays_view.show(state) }
-  if has_room_for_both or state.shows_timeline { timeline_view.show(state) }
+  if state.are_responses_in_view(has_room_for_both) {
+    responses_view.show(state, () => border_hints(state, has_room_for_both))
+  } else if has_room_for_both or not state.shows_timeline {
+    delays_view.show(state, () => border_hints(state, has_room_for_both))
+  }
+
+  if has_room_for_both or state.shows_timeline {
+    timeline_view.show(state, () => if not has_room_for_both { border_hints(state, false) })
+  }
+
   status_line(state, has_room_for_both)
 }
 
@@ -95,7 +104,7 @@ fn title_bar(state: App) {
   })
 }
 
-fn handle_keys(edit state: App, use_file: fn(edit App, Request) -> Bool) {
+fn handle_keys(edit state: App, has_room_for_both: Bool, use_file: fn(edit App, Request) -> Bool) {
   ui.intercept_keys(_ => {
     // A refusal stays until it has been drawn, whatever was typed behind it.
     if state.theirs() is none or state.is_offer_drawn { state.warning.clear() }
@@ -115,6 +124,7 @@ fn handle_keys(edit state: App, use_file: fn(edit App, Request) -> Bool) {
   }
 
   if ui.is_pressed(:char('t')) { state.shows_timeline = not state.shows_timeline }
+  if ui.is_pressed(:char('v')) { state.toggle_responses(has_room_for_both) }
   if ui.is_pressed(:char('p')) { state.play_or_pause() }
   if ui.is_pressed(:char(',')) { state.step_write(-1) }
   if ui.is_pressed(:char('.')) { state.step_write(1) }
@@ -170,9 +180,17 @@ fn status_line(state: App, has_room_for_both: Bool) {
   ]
 
   if not has_room_for_both {
-    hints.push(("t", if state.shows_timeline { "delays" } else { "timeline" }))
+    covered = if state.shows_responses { "responses" } else { "delays" }
+    hints.push(("t", if state.shows_timeline { covered } else { "timeline" }))
   }
 
   hints.extend([("u", "undo"), ("s", "save"), ("q", "quit")])
   look.key_hints(hints)
+}
+
+// The status line is full, and at 20 rows the lanes can't spare another. So these are drawn over
+// the border that's below a panel's last element.
+fn border_hints(state: App, has_room_for_both: Bool) {
+  other = if state.are_responses_in_view(has_room_for_both) { "delays" } else { "responses" }
+  ui.overlay(:below, () => look.key_hints([("v", other)]))
 }

@@ -1,0 +1,85 @@
+import extra/tui { Color }
+import ./order { Order }
+import ./samples { Move, extreme_orders, order_with, orders_after }
+import ./sitting { Sitting, down, panel, single_spaced }
+
+// What follows each route's title in the table.
+fn figures(screen: Str) -> List<Text> {
+  rows = panel(screen, "Response time")
+  List.filled_by(routes.size, index => {
+    title = "{index + 1} {routes[index].title()}"
+    single_spaced((rows[index].strip_prefix(title) else panic("it isn't listed")).replace("▼", ""))
+  })
+}
+
+fn text_in(edit sitting: Sitting, color: Color) -> List<Text> {
+  runs = sitting.frame().runs().flat_map(row => row.filter(run => run.style.color == color))
+  runs.map(run => single_spaced(run.text))
+}
+
+test "v shows the response times in place of the delays, each with its change" {
+  var sitting = Sitting(size: (80, each(20, 24, 36)))
+  screen = sitting.press("v")
+  expect figures(screen)
+    == ["1,410", "13,495", "1,295", "20,445", "12,635", "110,760", "117,825", "110,025"]
+  expect not screen.contains("Longest delay") and screen.contains("Backward pair 1 of 1")
+
+  expect figures(sitting.press(" " + down))[3] == "11,365 -9,080"
+  expect text_in(edit sitting, :green).has("-9,080")
+  expect figures(sitting.press("su"))[3] == "20,445 +9,080"
+  expect text_in(edit sitting, :red).has("+9,080")
+
+  hidden = sitting.press("v")
+  expect hidden.contains("Longest delay") and not hidden.contains("Response time")
+}
+
+test "v works from the timeline, and t goes back to what the timeline covered" {
+  var sitting = Sitting()
+  expect sitting.press("tv").contains("Response time")
+  expect sitting.press("t").contains("t responses")
+  expect sitting.press("t").contains("Response time")
+  expect sitting.press("pv").contains("Response time")
+  expect sitting.press("v").contains("Longest delay")
+}
+
+test "on a tall screen, v leaves the timeline where it is" {
+  var sitting = Sitting(size: (80, 36))
+  for title in ["Response time", "Longest delay"] {
+    screen = sitting.press("pv")
+    expect screen.contains(title) and screen.contains("on the timeline")
+  }
+}
+
+test "every view has the hint for v, once" {
+  order = each(Order.initial(), order_with([:heat_model], []))
+  var sitting = Sitting(order, each((80, 20), (80, 35), (80, 36), (200, 60)))
+  screen = sitting.press(each("", "t", "v", "vt"))
+  hint = if screen.contains("Response time") { "╰ v delays " } else { "╰ v responses " }
+  expect screen.count(hint) == 1 and screen.contains("q quit")
+}
+
+fn expect_times_and_changes(order: Order, saved: Order) {
+  var sitting = Sitting(saved, (80, 20))
+  sitting.state.order = order
+  expected = routes.map(route => match (response.time(order, route), response.time(saved, route)) {
+    (none, _) => "overloaded"
+    (some(now), some(was)) if now > was => "{now.with_commas()} +{(now - was).with_commas()}"
+    (some(now), some(was)) if now < was => "{now.with_commas()} -{(was - now).with_commas()}"
+    (some(now), _) => now.with_commas()
+  })
+
+  expect figures(sitting.press("v")) == expected
+}
+
+test "any order's table has each route's own response time and change" (
+  moves: List<Move>,
+  saved_moves: List<Move>,
+) {
+  for order in orders_after(moves) {
+    for saved in orders_after(saved_moves) { expect_times_and_changes(order, saved) }
+  }
+}
+
+test "the extreme orders' response times are shown in full" {
+  expect_times_and_changes(each(extreme_orders()), each(extreme_orders()))
+}
