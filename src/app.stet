@@ -1,4 +1,5 @@
 // The state of the interface, and what the engineer can do to it. It knows nothing of the screen.
+import ./budgets { Budgets, no_budgets }
 import ./controller { Lane, Route, Routine, routes }
 import ./document { Difference }
 import ./order { Order, Place }
@@ -16,6 +17,7 @@ pub type Request = look | save | replace
 
 pub data App {
   order: Order,
+  budgets: Budgets = no_budgets,
   file_name: Text,
   // The order that was last opened or saved, or none if there's no file yet.
   saved: Order?,

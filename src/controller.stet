@@ -74,6 +74,11 @@ pub fn Route.title(self) -> Text { "{@sensor.title} → {@output().title}" }
 
 pub const routes: List<Route> = find_routes()
 
+// An array's size has to be written out.
+pub const route_count = 8
+
+claim routes.size == route_count
+
 fn find_routes() -> List<Route> {
   sensors = Value.all.filter(value => value.role is :sensor)
   sensors.flat_map(sensor => ways_to_outputs(sensor).map(routines => Route { sensor, routines }))

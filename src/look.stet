@@ -7,6 +7,7 @@ import ./schedule { Percent }
 pub const plain = Style {}
 pub const strong = Style { bold: true }
 pub const faint = Style { dim: true }
+pub const good = Style { color: :green }
 pub const caution = Style { color: :yellow, bold: true }
 pub const alarm = Style { color: :red, bold: true }
 

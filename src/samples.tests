@@ -1,6 +1,8 @@
-// Orders for the other tests to try.
-import ./controller { Lane, Routine }
+// Orders and budgets for the other tests to try.
+import ./budgets { Budget, Budgets, no_budgets }
+import ./controller { Lane, Routine, route_count, routes }
 import ./order { Order, Place }
+import ./response
 import ./schedule
 
 pub type Position = Int where 0 <= it <= 12
@@ -70,4 +72,32 @@ pub fn extreme_orders() -> List<Order> {
       [:fuel_dose, :injector_drive],
     ),
   ]
+}
+
+// Takes each route by the number that it has on the screen.
+pub fn budgets_of(numbered: [(Int, Budget)]) -> Budgets {
+  var budgets = no_budgets
+  for (number, budget) in numbered { budgets[number - 1] = budget }
+  budgets
+}
+
+// Random budgets are seldom near a response time, so most of these are worked out from it.
+pub type Aim = no_budget | just_missed | just_met | half | double | exactly(Budget)
+pub type Aims = [Aim; route_count]
+
+pub fn budgets_aimed_at(order: Order, aims: Aims) -> Budgets {
+  var budgets = no_budgets
+  for index, route in routes {
+    time = response.time(order, route) else 50_000
+    budgets[index] = match aims[index] {
+      :no_budget => none
+      :just_missed => Budget.of(time - 1)
+      :just_met => Budget.of(time)
+      :half => Budget.of(time / 2)
+      :double => Budget.of(time * 2)
+      :exactly(budget) => budget
+    }
+  }
+
+  budgets
 }

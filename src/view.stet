@@ -2,10 +2,11 @@
 import extra/term_ui as ui
 import extra/tui { Style }
 import ./app { App, Request }
+import ./budgets { no_budgets }
 import ./controller { routes }
 import ./delays_view
 import ./lanes_view
-import ./look { alarm, caution, faint, strong }
+import ./look { alarm, caution, faint, good, strong }
 import ./playback
 import ./responses_view
 import ./timeline_view
@@ -95,10 +96,17 @@ fn file_status(state: App) -> (Text, Style) {
   (if state.saved is none { "not saved yet" } else { "saved" }, faint)
 }
 
+fn budget_status(state: App) {
+  missed = budgets.missed_count(state.order, state.budgets)
+  if missed == 0 { return ui.label("all budgets met", style: good) }
+  ui.label("{missed.with_noun("budget", "budgets")} missed", style: alarm)
+}
+
 fn title_bar(state: App) {
   (status, style) = file_status(state)
   ui.row(gap: 1, () => {
     ui.label(" Control Loop Lanes", style: strong)
+    if state.budgets != no_budgets { budget_status(state) }
     ui.label("{state.file_name} ·", style: faint, align: :right, width: :fill)
     ui.label("{status} ", style: style)
   })

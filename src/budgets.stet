@@ -1,0 +1,56 @@
+// The limits that the engineer puts on the routes' response times, and whether an order meets them.
+import ./controller { Route, route_count, routes }
+import ./order { Order }
+import ./response
+
+pub const min_budget = 1
+pub const max_budget = 1_000_000
+
+pub type Budget = Int where min_budget <= it <= max_budget
+
+// Each route's budget, in the order of the routes.
+pub type Budgets = [Budget?; route_count]
+
+pub const no_budgets: Budgets = [none; route_count]
+
+// A route through an overloaded lane has no response time, and so misses its budget.
+pub type Verdict = met | missed_by(Int) | overloaded
+
+pub fn verdict(order: Order, route: Route, budget: Budget) -> Verdict {
+  claim (result is :met) == is_within(order, route, budget)
+  claim (result is :overloaded) == (response.time(order, route) is none)
+  claim if result is :missed_by(excess) {
+    response.time(order, route) is some(time) and time == budget + excess
+  }
+
+  claim never panics
+  claim terminates
+
+  time = response.time(order, route) else return :overloaded
+  if time <= budget { :met } else { :missed_by(time - budget) }
+}
+
+pub spec fn is_within(order: Order, route: Route, budget: Int) -> Bool {
+  response.time(order, route) is some(time) and time <= budget
+}
+
+pub fn missed_count(order: Order, budgets: Budgets) -> Size {
+  claim (result == 0) == every index, route in routes {
+    if budgets[index] is some(budget) { is_within(order, route, budget) }
+  }
+
+  claim never panics
+  claim terminates
+
+  var missed: Size = 0
+  for index, route in routes {
+    invariant missed <= index
+    invariant (missed == 0) == every earlier in 0..index {
+      if budgets[earlier] is some(budget) { is_within(order, routes[earlier], budget) }
+    }
+
+    if budgets[index] is some(budget) and verdict(order, route, budget) is not :met { missed += 1 }
+  }
+
+  missed
+}
