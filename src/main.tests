@@ -153,6 +153,8 @@ table other_value(field: Str, value: Str) -> Text? {
   `"is_overloaded"`             | _      => "true"
   `"ends_us"` or `"longest_us"` | "null" => "0"
   `"ends_us"` or `"longest_us"` | _      => value[..value.size - 1] + "1"
+  `"response_us"`               | "null" => "0"
+  `"response_us"`               | _      => value[..value.size - 1] + "1"
   `"writer"` or `"reader"`      | _      => `"fan_control"`
   `"sensor"` or `"output"`      | _      => `"fuel_trim"`
   `"backward_pairs"`            | "[]"   => `[{"writer": "heat_model", "reader": "fan_control"}]`
@@ -187,7 +189,7 @@ fn expect_to_be_out_of_date(file: Str) {
 test "every figure in a file is checked" {
   run_as_written()
   files = spoiled_files(each(Order.initial(), order_with([:heat_model], [])))
-  expect files.size >= 3 * 3 + 8 * 3  // Each lane and each delay has at least three.
+  expect files.size >= 3 * 3 + 8 * 4  // Each lane has at least three, and each delay four.
   for file in files { expect_to_be_out_of_date(file) }
 }
 

@@ -3,6 +3,7 @@ import json { Json }
 import ./backward
 import ./controller { Lane, Route, Routine, Value, routes }
 import ./order { Order }
+import ./response
 import ./schedule { Percent }
 import ./tracing
 
@@ -21,7 +22,13 @@ data LaneReport {
   delays: List<Delay>,
 }
 
-data Delay { sensor: Value, output: Value, longest_us: Int? }
+data Delay {
+  sensor: Value,
+  output: Value,
+  longest_us: Int?,
+  // Older files lack this. They're out of date even if it would be null, so that's kept apart.
+  response_us: Int??,
+}
 
 // A time that an overload has spoiled is written as null.
 LaneReport is Json { writes_null = true }
@@ -44,6 +51,7 @@ spec fn describes(saved: LaneReport, order: Order, lane: Lane) -> Bool {
       saved.delays[at].sensor == route.sensor
         and saved.delays[at].output == last_routine(route).writes
         and saved.delays[at].longest_us == tracing.delay(order, route)
+        and saved.delays[at].response_us == some(response.time(order, route))
     }
 }
 
@@ -83,7 +91,12 @@ fn LaneReport.new(order: Order, lane: Lane) -> LaneReport {
 }
 
 fn Delay.new(order: Order, route: Route) -> Delay {
-  Delay { sensor: route.sensor, output: route.output(), longest_us: tracing.delay(order, route) }
+  Delay {
+    sensor: route.sensor,
+    output: route.output(),
+    longest_us: tracing.delay(order, route),
+    response_us: some(response.time(order, route)),
+  }
 }
 
 pub fn encode(order: Order) -> Text {

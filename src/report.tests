@@ -6,13 +6,14 @@ test "a lane is saved with its order, load, backward pairs and delays" {
     + `"routines":["pedal_filter","throttle_drive","torque_demand","air_model","fuel_dose"],`
     + `"load_percent":17.550,"is_overloaded":false,"ends_us":3735,`
     + `"backward_pairs":[{"writer":"torque_demand","reader":"throttle_drive"}],`
-    + `"delays":[{"sensor":"pedal","output":"throttle","longest_us":10445}]}`
+    + `"delays":[{"sensor":"pedal","output":"throttle","longest_us":10445,"response_us":20445}]}`
   expect encode(Order.initial()).words().list().join("").contains(expected)
 }
 
 test "an overloaded lane is saved as one, with no delays" {
   saved = encode(order_with([:heat_model, :fan_control], []))
   expect saved.contains(`"is_overloaded": true`) and saved.count(`"longest_us": null`) == 8
+  expect saved.count(`"response_us": null`) == 8
 }
 
 test "a delay is saved under the lane that writes its output, and a pair under its own" {
@@ -40,7 +41,13 @@ test "any order reads back, and is saved with its own figures" (moves: List<Move
     expect delays.size == routes.size
     for route in routes {
       longest_us = tracing.delay(order, route)
-      expect delays.has(Delay { sensor: route.sensor, output: route.output(), longest_us })
+      response_us = some(response.time(order, route))
+      expect delays.has(Delay {
+        sensor: route.sensor,
+        output: route.output(),
+        longest_us,
+        response_us,
+      })
     }
   }
 }
@@ -58,4 +65,20 @@ test "a file is refused unless it has the three lanes and each routine once" {
   expect decode(saved.replace("fuel_dose", "turbo")) fails json.Error { .. }
   expect decode(saved.replace(`"ends_us"`, `"note"`)) fails json.Error { .. }
   expect decode("") fails json.Error { .. }
+}
+
+test "a response time that's left out is out of date, even if it would be null" {
+  (order, field) = each(
+    (Order.initial(), `,"response_us":20445`),
+    (order_with([:heat_model, :fan_control], []), `,"response_us":null`),
+  )
+  saved = encode(order).words().list().join("")
+  expect is_up_to_date(saved, order)
+  expect decode(saved.replace(field, "")) == order
+  expect not is_up_to_date(saved.replace(field, ""), order)
+}
+
+test "a figure of the wrong kind is refused" {
+  (figure, wrong) = each(("10445", "10445.5"), ("20445", "20445.5"), ("20445", `"20445"`))
+  expect decode(encode(Order.initial()).replace(figure, wrong)) fails json.Error { .. }
 }

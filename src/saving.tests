@@ -290,6 +290,38 @@ test "a file whose order was edited has its figures mended by one s" with scenar
   })
 }
 
+// The mended order, as it was saved before there were response times and budgets, but for spacing.
+const older_file = `{"lanes": [{"period_us": 1000,`
+  + `"routines": ["crank_decode", "knock_detect", "spark_timing", "injector_drive"],`
+  + `"load_percent": 49.500, "is_overloaded": false, "ends_us": 495, "backward_pairs": [],`
+  + `"delays": [{"sensor": "crank", "output": "spark", "longest_us": 410},`
+  + `{"sensor": "crank", "output": "injector", "longest_us": 12495},`
+  + `{"sensor": "knock", "output": "spark", "longest_us": 295},`
+  + `{"sensor": "airflow", "output": "injector", "longest_us": 11635},`
+  + `{"sensor": "oxygen", "output": "injector", "longest_us": 109760},`
+  + `{"sensor": "coolant", "output": "injector", "longest_us": 116825}]},`
+  + `{"period_us": 10000,`
+  + `"routines": ["pedal_filter", "torque_demand", "throttle_drive", "air_model", "fuel_dose"],`
+  + `"load_percent": 17.550, "is_overloaded": false, "ends_us": 3735, "backward_pairs": [],`
+  + `"delays": [{"sensor": "pedal", "output": "throttle", "longest_us": 1365}]},`
+  + `{"period_us": 100000, "routines": ["lambda_control", "heat_model", "fan_control"],`
+  + `"load_percent": 4.770, "is_overloaded": false, "ends_us": 16695, "backward_pairs": [],`
+  + `"delays": [{"sensor": "coolant", "output": "fan", "longest_us": 10025}]}]}`
+
+test "an older file opens to its order, and is out of date until it's saved" with scenarios {
+  scenarios.run(main.main, autostart: false, () => {
+    write_file("lanes.json", older_file)
+    program = start()
+    press(program, "", "No backward pairs.")
+    expect title(program).contains("lanes.json · figures out of date")
+
+    press(program, "s", "· saved")
+    saved = read_file("lanes.json") else panic("it was saved")
+    expect saved.count(`"response_us": `) == 8 and saved.contains(`"response_us": 11365`)
+    quit(program)
+  })
+}
+
 test "one wrong figure is out of date until a save succeeds" with scenarios {
   scenarios.run(main.main, autostart: false, () => {
     write_file("lanes.json", built_in_file().replace("10445", "10444"))
