@@ -1,8 +1,9 @@
 // The state of the interface, and what the engineer can do to it. It knows nothing of the screen.
-import ./budgets { Budgets, no_budgets }
+import ./budgets { Budgets }
 import ./controller { Lane, Route, Routine, routes }
 import ./document { Difference }
 import ./order { Order, Place }
+import ./plan { Plan }
 import ./playback { Playhead }
 import ./tracing { Journey }
 
@@ -17,11 +18,11 @@ pub type Request = look | save | replace
 
 pub data App {
   order: Order,
-  budgets: Budgets = no_budgets,
+  budgets: Budgets,
   file_name: Text,
-  // The order that was last opened or saved, or none if there's no file yet.
-  saved: Order?,
-  // The file was opened with figures that aren't its order's, and no save has succeeded since.
+  // What was last opened or saved, or none if there's no file yet.
+  saved: Plan?,
+  // The file was opened with figures that aren't its plan's, and no save has succeeded since.
   has_stale_figures: Bool = false,
   // A save has failed or been refused since the last that succeeded, so the file may hold anything.
   has_failed_save: Bool = false,
@@ -48,20 +49,23 @@ pub data App {
   warning: Text = "",
 }
 
-pub fn App.new(file_name: Str, saved: Order?, has_stale_figures: Bool = false) -> App {
-  App { order: saved else Order.initial(), file_name, saved, has_stale_figures }
+pub fn App.new(file_name: Str, saved: Plan?, has_stale_figures: Bool = false) -> App {
+  opened = saved else Plan.initial()
+  App { order: opened.order, budgets: opened.budgets, file_name, saved, has_stale_figures }
 }
 
-// Each delay is shown with its change from this order.
-pub fn App.baseline(self) -> Order { @saved else Order.initial() }
+pub fn App.plan(self) -> Plan { Plan { order: @order, budgets: @budgets } }
 
-// Whether the next start might not show this order, or the file might not have its figures.
+// Each delay and response time is shown with its change from this plan's.
+pub fn App.baseline(self) -> Plan { @saved else Plan.initial() }
+
+// Whether the next start might not show this plan, or the file might not have its figures.
 pub fn App.needs_saving(self) -> Bool {
-  @order != @baseline() or @has_stale_figures or @has_failed_save or @difference is not none
+  @plan() != @baseline() or @has_stale_figures or @has_failed_save or @difference is not none
 }
 
 pub fn App.mark_saved(edit self) {
-  (@saved, @has_stale_figures, @has_failed_save) = (@order, false, false)
+  (@saved, @has_stale_figures, @has_failed_save) = (@plan(), false, false)
   @note_difference(none)
 }
 

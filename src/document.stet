@@ -1,10 +1,10 @@
 // The file that the engineer is working on.
 import io
 import system { FsError }
-import ./order { Order }
+import ./plan { Plan }
 import ./report
 
-// A saved order is about 2 KB, so only some other kind of file comes near this.
+// A saved order is about 3 KB, so only some other kind of file comes near this.
 const max_file_bytes = 1 << 20
 
 pub type Document {
@@ -28,7 +28,7 @@ pub fn Document.open(path: Path) -> Document {
   Document { path, contents: read(path) }
 }
 
-pub fn Document.order(self) -> Order? { report.decode(try @contents) }
+pub fn Document.plan(self) -> Plan? { report.decode(try @contents) }
 
 pub fn Document.has_stale_figures(self) -> Bool {
   @contents is some(bytes) and not report.is_up_to_date(bytes, report.decode(bytes))
@@ -59,11 +59,11 @@ pub fn Document.difference(self) -> Difference? {
 pub data ChangedElsewhere { theirs: List<u8> }
 
 // Fails if the file holds what something else wrote, unless that's just what `replacing` has.
-pub fn Document.save(edit self, order: Order, replacing: List<u8>? = none) {
+pub fn Document.save(edit self, plan: Plan, replacing: List<u8>? = none) {
   claim never uses files except [io.update, io.read]
   claim if succeeds { io.update returned _ }
 
-  encoded = report.encode(order).into_bytes()
+  encoded = report.encode(plan).into_bytes()
   path = copy @path
   io.update(path, max_bytes: max_file_bytes, wait: 2s, found => {
     seen = found.map(bytes => copy bytes)

@@ -1,12 +1,13 @@
 import sim
 import system { FakeDisk, FakeLog }
+import ./order { Order }
 import ./samples { order_with }
 
 with Fs, Disk, FileInfo, FileControl = FakeDisk.new(), Log = FakeLog.new()
 
 fn save_order(order: Order) {
   var file = Document.open("lanes.json")
-  file.save(order)
+  file.save(Plan { order })
 }
 
 test "whatever fails, the file holds a whole order, and the new one if the save succeeded" {
@@ -18,7 +19,7 @@ test "whatever fails, the file holds a whole order, and the new one if the save 
   }))
 
   Disk.restart(Sim.below(9))
-  found = Document.open("lanes.json").order()
+  found = Document.open("lanes.json").plan()?.order
   expect found == newer or (found == Order.initial() and not is_saved)
 }
 
@@ -26,10 +27,10 @@ test "however earlier saves failed, the next one isn't refused for what they wro
   var file = Document.open("lanes.json")
   simulate(
     () => for order in [order_with([], []), order_with([:crank_decode], [])] {
-      file.save(order) catch io.Error(_) {}
+      file.save(Plan { order }) catch io.Error(_) {}
     }
   )
 
-  file.save(Order.initial())
-  expect Document.open("lanes.json").order() == Order.initial()
+  file.save(Plan.initial())
+  expect Document.open("lanes.json").plan() == Plan.initial()
 }

@@ -27,7 +27,7 @@ type State { app: App, document: Document }
 
 // Fails if the file doesn't hold a saved order.
 fn State.new(file_name: Str, take file: Document) -> State {
-  State { app: App.new(file_name, file.order(), file.has_stale_figures()), document: file }
+  State { app: App.new(file_name, file.plan(), file.has_stale_figures()), document: file }
 }
 
 // Returns whether it's safe to quit.
@@ -41,13 +41,13 @@ fn use_file(edit app: App, edit file: Document, request: Request) -> Bool {
   not app.needs_saving()
 }
 
-// Returns whether the order was saved. If it wasn't, the screen says why.
+// Returns whether the order and the budgets were saved. If it wasn't, the screen says why.
 fn save(edit app: App, edit file: Document, request: Request) -> Bool {
   // The screen says "saved", and quitting stops asking, only once the file has been written.
-  claim if result { Document.save(order: old app.order) returned _ }
+  claim if result { Document.save(plan: (old app).plan()) returned _ }
   claim app.needs_saving() == not result
-  claim app.saved == if result { some(app.order) } else { old app.saved }
-  claim app.order == old app.order
+  claim app.saved == if result { some(app.plan()) } else { old app.saved }
+  claim app.plan() == (old app).plan()
 
   // Only R may replace what something else wrote, and only what the screen has warned of.
   claim before Document.save(_, _, replacing) {
@@ -56,7 +56,7 @@ fn save(edit app: App, edit file: Document, request: Request) -> Bool {
   }
 
   replacing = if request is :replace and app.is_offer_drawn { copy app.theirs() } else { none }
-  file.save(app.order, replacing) catch e {
+  file.save(app.plan(), replacing) catch e {
     app.has_failed_save = true
     match e {
       ChangedElsewhere(change) => {

@@ -3,9 +3,11 @@ import file_details
 import sockets { FakeSignals }
 import system { FakeDisk, FakeEnv, FakeLog, FakeStdin, FakeStdout }
 import unix { FakeTerminal }
+import ./budgets { Budgets, no_budgets }
 import ./order { Order }
+import ./plan { Plan }
 import ./report
-import ./samples { Move, order_with, orders_after }
+import ./samples { Move, file_of, order_with, orders_after }
 import ./sitting { down, up }
 
 with Env = FakeEnv.new(),
@@ -127,7 +129,7 @@ fn Desk.take_step(edit self, step: Step) -> Text {
     :press_while_denied(_) => Fs.denied = ["lanes.json"]
     :resize(is_small) => @session.resize(if is_small { (60, 15) } else { (80, 24) })
     :write_elsewhere(is_an_order) => {
-      text = if is_an_order { report.encode(order_with([], [])) } else { "shopping list" }
+      text = if is_an_order { file_of(order_with([], [])) } else { "shopping list" }
       @writes_elsewhere += 1
       io.save("lanes.json", text + "\n".repeat(@writes_elsewhere))  // So no two are the same.
     }
@@ -141,35 +143,38 @@ fn Desk.take_step(edit self, step: Step) -> Text {
   screen
 }
 
-// The order that the next start would show, or none if it would refuse the file.
-fn order_at_next_start() -> Order? {
+// The order and budgets that the next start would show, or none if it would refuse the file.
+fn plan_at_next_start() -> Plan? {
   file = Document.open("lanes.json")
-  (file.order() catch _ { return none }) else Order.initial()
+  (file.plan() catch _ { return none }) else Plan.initial()
 }
 
 table other_value(field: Str, value: Str) -> Text? {
-  `"load_percent"`              | _      => value[..value.size - 1] + "1"
-  `"is_overloaded"`             | "true" => "false"
-  `"is_overloaded"`             | _      => "true"
-  `"ends_us"` or `"longest_us"` | "null" => "0"
-  `"ends_us"` or `"longest_us"` | _      => value[..value.size - 1] + "1"
-  `"response_us"`               | "null" => "0"
-  `"response_us"`               | _      => value[..value.size - 1] + "1"
-  `"writer"` or `"reader"`      | _      => `"fan_control"`
-  `"sensor"` or `"output"`      | _      => `"fuel_trim"`
-  `"backward_pairs"`            | "[]"   => `[{"writer": "heat_model", "reader": "fan_control"}]`
-  `"delays"`                    | "[]"   => `[{"sensor": "coolant", "output": "fan"}]`
-  _                             | _      => none
+  `"load_percent"`                | _      => value[..value.size - 1] + "1"
+  `"is_overloaded"` or `"is_met"` | "true" => "false"
+  `"is_overloaded"` or `"is_met"` | _      => "true"
+  `"ends_us"` or `"longest_us"`   | "null" => "0"
+  `"ends_us"` or `"longest_us"`   | _      => value[..value.size - 1] + "1"
+  `"response_us"`                 | "null" => "0"
+  `"response_us"`                 | _      => value[..value.size - 1] + "1"
+  `"writer"` or `"reader"`        | _      => `"fan_control"`
+  `"sensor"` or `"output"`        | _      => `"fuel_trim"`
+  `"backward_pairs"`              | "[]"   => `[{"writer": "heat_model", "reader": "fan_control"}]`
+  `"delays"`                      | "[]"   => `[{"sensor": "coolant", "output": "fan"}]`
+  _                               | _      => none
 }
 
 // The order's file with one figure wrong, for each figure in turn.
-fn spoiled_files(order: Order) -> List<Text> {
-  saved = report.encode(order)
+fn spoiled_files(order: Order, budgets: Budgets = no_budgets) -> List<Text> {
+  saved = file_of(order, budgets)
   lines = saved.lines()
   var files = List<Text>()
   for at, line in lines {
     (field, some(rest)) = line.trim().cut_text(": ") else continue
     value = rest.trim_suffix(",")
+
+    // A budget's route isn't a figure.
+    if lines[..at].any(above => above.contains(`"budgets"`)) and field != `"is_met"` { continue }
     spoiled = "{field}: {other_value(field, value) else continue}{rest[value.size..]}"
     files.push([lines[..at].join("\n"), spoiled, lines[at + 1..].join("\n")].join("\n"))
   }
@@ -188,22 +193,27 @@ fn expect_to_be_out_of_date(file: Str) {
 
 test "every figure in a file is checked" {
   run_as_written()
-  files = spoiled_files(each(Order.initial(), order_with([:heat_model], [])))
-  expect files.size >= 3 * 3 + 8 * 4  // Each lane has at least three, and each delay four.
+  budgets = samples.budgets_of([(1, 1_410), (4, 12_000)])
+  files = spoiled_files(each(Order.initial(), order_with([:heat_model], [])), budgets)
+
+  // A lane has at least three, a delay four and a budget one.
+  expect files.size >= 3 * 3 + 8 * 4 + 2
   for file in files { expect_to_be_out_of_date(file) }
 }
 
 test "any order's own file is called saved, and isn't once a figure is wrong" (
   moves: List<Move>,
+  aims: samples.Aims,
   choice: Size,
 ) {
   run_as_written()
   for order in orders_after(moves) {
-    io.save("lanes.json", report.encode(order))
+    budgets = samples.budgets_aimed_at(order, aims)
+    io.save("lanes.json", file_of(order, budgets))
     var desk = Desk()
-    expect desk.press("").contains("· saved")
+    expect desk.press("").contains("· saved") and desk.state.app.budgets == budgets
 
-    files = spoiled_files(order)
+    files = spoiled_files(order, budgets)
     expect_to_be_out_of_date(files[choice % files.size])
   }
 }
@@ -221,7 +231,7 @@ test "an order is called saved, and q doesn't ask, only if the file has it and i
   if has_file {
     spoiled = spoiled_files(Order.initial())
     text = spoiled_figure.map(at => copy spoiled[at % spoiled.size])
-    io.save("lanes.json", text else report.encode(Order.initial()))
+    io.save("lanes.json", text else file_of(Order.initial()))
   }
 
   var desk = Desk(), screen = desk.press("")
@@ -234,9 +244,9 @@ test "an order is called saved, and q doesn't ask, only if the file has it and i
     if step.is_elsewhere() { has_unseen_change = true }
     if step.keys() is [:save, ..] and has_title(screen) { has_unseen_change = false }
     if desk.session.has_quit() or (screen.contains("· saved") and not has_unseen_change) {
-      order = desk.state.app.order
-      expect order_at_next_start() == order
-      if file_now() is some(bytes) { expect bytes == report.encode(order).into_bytes() }
+      plan = desk.state.app.plan()
+      expect plan_at_next_start() == plan
+      if file_now() is some(bytes) { expect bytes == report.encode(plan).into_bytes() }
     }
 
     if desk.session.has_quit() { return }
@@ -249,7 +259,7 @@ test "q says just what has become of the file, and asks only for a reason" (
   is_denied: Bool,
 ) {
   run_as_written()  // As above.
-  if has_file { io.save("lanes.json", report.encode(Order.initial())) }
+  if has_file { io.save("lanes.json", file_of(Order.initial())) }
   var desk = Desk()
   for step in steps + [:press(:escape), :resize(false)] {
     _ = desk.take_step(step)
@@ -259,7 +269,7 @@ test "q says just what has become of the file, and asks only for a reason" (
   is_changed = not is_denied and desk.theirs() is not none
   is_removed = not is_denied and file_now() is none and desk.ours is not none
   screen = desk.take_step(if is_denied { :press_while_denied(:quit) } else { :press(:quit) })
-  is_unsaved = desk.state.app.order != desk.state.app.baseline() or desk.state.app.has_failed_save
+  is_unsaved = desk.state.app.plan() != desk.state.app.baseline() or desk.state.app.has_failed_save
   expect desk.session.has_quit() == not (is_changed or is_removed or is_denied or is_unsaved)
   if desk.session.has_quit() { return }
 
@@ -282,7 +292,7 @@ test "only s and R write, and only R, from a screen that offers it, replaces ano
   steps: Steps,
 ) {
   run_as_written()  // As above.
-  if has_file { io.save("lanes.json", report.encode(Order.initial())) }
+  if has_file { io.save("lanes.json", file_of(Order.initial())) }
   var desk = Desk(), screen = desk.press(""), warned_of: List<u8>? = none
   for step in steps + [:press(:quit), :press(:save), :press(:replace)] {
     (before, theirs, was_offered) = (file_now(), desk.theirs(), screen.contains("R replaces"))
@@ -311,5 +321,5 @@ test "on a good disk, s saves unless the file is someone else's, and then R does
   }
 
   expect desk.press("R").contains("· saved")
-  expect file_now() == report.encode(desk.state.app.order).into_bytes()
+  expect file_now() == report.encode(desk.state.app.plan()).into_bytes()
 }

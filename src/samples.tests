@@ -2,6 +2,8 @@
 import ./budgets { Budget, Budgets, no_budgets }
 import ./controller { Lane, Routine, route_count, routes }
 import ./order { Order, Place }
+import ./plan { Plan }
+import ./report
 import ./response
 import ./schedule
 
@@ -72,6 +74,11 @@ pub fn extreme_orders() -> List<Order> {
       [:fuel_dose, :injector_drive],
     ),
   ]
+}
+
+// What a save of that order writes.
+pub fn file_of(order: Order, budgets: Budgets = no_budgets) -> Text {
+  report.encode(Plan { order, budgets })
 }
 
 // Takes each route by the number that it has on the screen.

@@ -7,7 +7,7 @@ import server/scenarios {
 }
 import ./main
 import ./order { Order, Place }
-import ./report
+import ./samples { budgets_of, file_of }
 
 const down = "\x1b[B"
 const mend_the_pair = " " + down + " "
@@ -48,10 +48,10 @@ fn mended_order() -> Order {
   order
 }
 
-fn built_in_file() -> Text { report.encode(Order.initial()) }
+fn built_in_file() -> Text { file_of(Order.initial()) }
 
 // What another copy saves after it has mended the pair.
-fn their_file() -> Text { report.encode(mended_order()) }
+fn their_file() -> Text { file_of(mended_order()) }
 
 fn open_built_in_file() -> HostProcess {
   write_file("lanes.json", built_in_file())
@@ -67,7 +67,7 @@ test "an order that's saved is there at the next start" with scenarios {
     press(first, mend_the_pair, "lanes.json · changed")
     press(first, "s", "lanes.json · saved")
     quit(first)
-    expect read_file("lanes.json") == report.encode(mended_order())
+    expect read_file("lanes.json") == file_of(mended_order())
 
     second = start()
     press(second, "", "No backward pairs.")
@@ -82,7 +82,7 @@ test "quitting saves to the file that was named, but only if asked to" with scen
     expect read_file("mine.json") is none
 
     quit(start("mine.json"), mend_the_pair + "qs")
-    expect read_file("mine.json") == report.encode(mended_order())
+    expect read_file("mine.json") == file_of(mended_order())
     expect read_file("lanes.json") is none
   })
 }
@@ -93,10 +93,10 @@ test "one copy doesn't replace what another has saved without a warning" with sc
     second = start()
     press(first, mend_the_pair + "s", "· saved")
     press(second, "s", "something else changed the file")
-    expect read_file("lanes.json") == report.encode(mended_order())
+    expect read_file("lanes.json") == file_of(mended_order())
 
     press(second, "R", "· saved")
-    expect read_file("lanes.json") == report.encode(Order.initial())
+    expect read_file("lanes.json") == file_of(Order.initial())
     press(first, "q", "Something else changed the file.")
     quit(first, "d")
     quit(second)
@@ -107,13 +107,13 @@ test "once a save is refused, the order isn't called saved, and q asks" with sce
   scenarios.run(main.main, autostart: false, () => {
     program = start()
     press(program, mend_the_pair + "s", "· saved")
-    write_file("lanes.json", report.encode(Order.initial()))
+    write_file("lanes.json", file_of(Order.initial()))
     press(program, "s", "something else changed the file")
     expect not screen(program).contains("· saved")
 
     press(program, "q", "before quitting?")
     quit(program, "R")
-    expect read_file("lanes.json") == report.encode(mended_order())
+    expect read_file("lanes.json") == file_of(mended_order())
   })
 }
 
@@ -318,6 +318,7 @@ test "an older file opens to its order, and is out of date until it's saved" wit
     press(program, "s", "· saved")
     saved = read_file("lanes.json") else panic("it was saved")
     expect saved.count(`"response_us": `) == 8 and saved.contains(`"response_us": 11365`)
+    expect saved.contains(`"budgets": []`) and not title(program).contains("budget")
     quit(program)
   })
 }
@@ -362,7 +363,7 @@ test "of two copies that save at the same time, just one succeeds" with scenario
     expect becomes_true(5s, () => copies.count(program => screen(program).contains("· saved")) == 1)
 
     winner = if screen(copies[0]).contains("· saved") { mended_order() } else { Order.initial() }
-    expect read_file("lanes.json") == report.encode(winner)
+    expect read_file("lanes.json") == file_of(winner)
   })
 }
 
@@ -398,7 +399,7 @@ test "once a save has failed, the earlier order isn't called saved, and q asks" 
     press(program, "s", "· saved")
     press(program, mend_the_pair, "· changed")
     fail_to_save_at_the_last_step(program)
-    expect read_file("lanes.json") == report.encode(mended_order())
+    expect read_file("lanes.json") == file_of(mended_order())
 
     press(program, "u", "Backward pair 1 of 1")
     expect not screen(program).contains("· saved")
@@ -425,9 +426,25 @@ test "a file that isn't a saved order is refused, and left alone" with scenarios
   })
 }
 
+test "a file with a wrong budget is refused with the reason" with scenarios {
+  scenarios.run(main.main, autostart: false, () => {
+    saved = file_of(Order.initial(), budgets_of([(1, 1_500), (4, 12_000)]))
+    (lanes, some(budgets)) = saved.cut_text(`"budgets"`) else panic("it has budgets")
+    for (edited, reason) in [
+      (budgets.replace("12000", "0"), "must be 1 to 1000000"),
+      (budgets.replace("throttle", "fan"), "no route from pedal to fan"),
+      (budgets.replace("crank", "pedal").replace("spark", "throttle"), "has two budgets"),
+    ] {
+      write_file("lanes.json", lanes + `"budgets"` + edited)
+      result = run_command("")
+      expect result.exit_code == 1 and result.stderr.contains(reason)
+    }
+  })
+}
+
 test "a file that was edited wrongly is refused with the reason" with scenarios {
   scenarios.run(main.main, autostart: false, () => {
-    saved = report.encode(Order.initial())
+    saved = file_of(Order.initial())
     for (edited, reason) in [
       (saved.replace(`"heat_model",`, ""), `"heat_model" has to be listed exactly once`),
       (saved.replace(`"period_us": 1000,`, `"period_us": 500,`), "periods have to be 1000, 10000"),
@@ -442,7 +459,7 @@ test "a file that was edited wrongly is refused with the reason" with scenarios 
 
 test "a file over 1 MiB isn't read, at the start or by a save" with scenarios {
   scenarios.run(main.main, autostart: false, () => {
-    largest = report.encode(mended_order()).pad_end(1 << 20)
+    largest = file_of(mended_order()).pad_end(1 << 20)
     write_file("lanes.json", largest)
     program = start()
     press(program, "", "No backward pairs.")
@@ -457,7 +474,7 @@ test "a file over 1 MiB isn't read, at the start or by a save" with scenarios {
 
 test "a file that can't be read isn't taken for a missing one" with scenarios {
   scenarios.run(main.main, autostart: false, () => {
-    write_file("orders/mine.json", report.encode(Order.initial()))
+    write_file("orders/mine.json", file_of(Order.initial()))
     result = run_command("orders")
     expect result.exit_code == 1 and result.stderr.contains("folder")
   })
@@ -470,6 +487,6 @@ test "Ctrl-C drops the moves since the last save" with scenarios {
     press(program, "u", "· changed")
     program.type_text("\x03")
     expect program.wait_for_exit(5s) == 130
-    expect read_file("lanes.json") == report.encode(mended_order())
+    expect read_file("lanes.json") == file_of(mended_order())
   })
 }

@@ -3,6 +3,7 @@ import extra/term_ui as ui
 import extra/tui { Frame }
 import ./app { App, Request }
 import ./order { Order }
+import ./plan { Plan }
 import ./playback
 import ./view
 
@@ -15,7 +16,7 @@ pub const left = "\x1b[D"
 pub data Sitting { state: App, session: ui.Session }
 
 pub fn Sitting.new(order: Order = Order.initial(), size: (Int, Int) = (80, 24)) -> Sitting {
-  Sitting { state: App.new("lanes.json", order), session: ui.Session.new(size) }
+  Sitting { state: App.new("lanes.json", Plan { order }), session: ui.Session.new(size) }
 }
 
 pub fn Sitting.frame(edit self) -> Frame {

@@ -91,7 +91,7 @@ fn file_status(state: App) -> (Text, Style) {
 
   stale = if state.has_stale_figures { " · figures out of date" } else { "" }
   if state.has_failed_save { return ("not saved{stale}", alarm) }
-  if state.order != state.baseline() { return ("changed{stale}", caution) }
+  if state.plan() != state.baseline() { return ("changed{stale}", caution) }
   if state.has_stale_figures { return ("figures out of date", caution) }
   (if state.saved is none { "not saved yet" } else { "saved" }, faint)
 }

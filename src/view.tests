@@ -1,5 +1,6 @@
 import ./controller
 import ./order { Order }
+import ./plan { Plan }
 import ./samples { Move, order_after, order_with, orders_after, workable_order_after }
 import ./schedule
 import ./sitting { Sitting, down, left, right, up }
@@ -129,7 +130,7 @@ test "any order's list shows each route's own delay, or that it has none" (moves
 
 fn expect_changes(order: Order, saved: Order?) {
   var sitting = Sitting(order)
-  sitting.state.saved = saved
+  sitting.state.saved = saved.map(earlier => Plan { order: earlier })
   screen = sitting.press("")
   for route in routes {
     before = tracing.delay(saved else Order.initial(), route)
