@@ -1,5 +1,5 @@
 // The state of the interface, and what the engineer can do to it. It knows nothing of the screen.
-import ./budgets { Budgets }
+import ./budgets { Budget, Budgets }
 import ./controller { Lane, Route, Routine, routes }
 import ./document { Difference }
 import ./order { Order, Place }
@@ -15,6 +15,12 @@ pub type Playback = stopped | playing(ticks: Size) | paused(ticks: Size)
 
 // What a key asks of the file. Only `replace` may write over what something else wrote.
 pub type Request = look | save | replace
+
+// One step for undo, with what it replaced.
+pub type Change = move(before: Order, moved: Routine) | budget(before: Budgets)
+
+// What has been typed for the traced route's budget, and whether Enter has just refused it.
+pub data BudgetField { digits: Text = "", is_refused: Bool = false }
 
 pub data App {
   order: Order,
@@ -42,8 +48,10 @@ pub data App {
   // Which write of the output the timeline shows, counted from the slowest.
   write_offset: Int = 0,
   playback: Playback = :stopped,
-  // The order before each move, oldest first, with the routine that was moved.
-  history: List<(Order, Routine)> = [],
+  // The oldest change is first.
+  history: List<Change> = [],
+  // This is none while the field is closed.
+  budget_field: BudgetField? = none,
   is_confirming_quit: Bool = false,
   // This is shown until the next key.
   warning: Text = "",
@@ -177,13 +185,35 @@ fn App.move_selected(edit self, direction: Direction) {
   from = @order.place(@selected)
   beside = lanes_toward(from.lane, direction).first().map(lane => Place { ..from, lane })
   to = @place_toward(from, direction) else beside else return
-  @history.push((@order, @selected))
+  @history.push(:move(@order, @selected))
   @order.move(@selected, to)
   @rewind()
 }
 
+// Sets the budget that's in the field, or removes it if that's empty.
+pub fn App.enter_budget(edit self) {
+  edit field = @budget_field else return
+  budget = parse_budget(field.digits)
+  if budget is none and not field.digits.is_empty() {
+    field.is_refused = true
+    return
+  }
+
+  @budget_field = none
+  if budget == @budgets[@route_index] { return }
+  @history.push(:budget(@budgets))
+  @budgets[@route_index] = budget
+}
+
+fn parse_budget(digits: Str) -> Budget? { Budget.of(try digits.parse_digits(10)) }
+
 pub fn App.undo(edit self) {
-  (order, moved) = @history.pop() else return
-  (@order, @selected) = (order, moved)
-  @rewind()
+  change = @history.pop() else return
+  match change {
+    :move(order, moved) => {
+      (@order, @selected) = (order, moved)
+      @rewind()
+    }
+    :budget(budgets) => @budgets = budgets
+  }
 }

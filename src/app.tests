@@ -1,19 +1,39 @@
-// Presses keys on the real screen, and compares what they do with three plain lists.
+// Presses keys on the real screen, and compares what they do with three plain lists and the
+// budgets.
 import ./samples
 import ./sitting { Sitting, down, left, right, up }
 
-type Press = arrow(Direction) | space | escape | undo | save | quit_and_go_back | look_around(Look)
+type Press =
+  | arrow(Direction)
+  | space
+  | escape
+  | undo
+  | save
+  | quit_and_go_back
+  | look_around(Look)
+  | budget(RouteIndex, Typed)
+
+// These are few, so that a budget is often set to what it is, or to what it was.
+table Typed | digits: Str | budget: Budget? {
+  nothing   | ""          | none
+  tight     | "1"         | 1
+  loose     | "1000000"   | 1_000_000
+}
+
 type Look = next_route | timeline | responses | play | later_write
 
 type Lanes = [List<Routine>; 3]
 
 data Model {
   lanes: Lanes,
-  saved: Lanes,
+  budgets: Budgets = [none; 8],
+  saved: (Lanes, Budgets),
   selected: Routine,
   is_holding: Bool = false,
-  past: List<(Lanes, Routine)> = [],
+  past: List<(Lanes, Budgets, Routine?)> = [],
 }
+
+fn Model.is_saved(self) -> Bool { (@lanes, @budgets) == @saved }
 
 fn lanes_of(order: Order) -> Lanes {
   [copy order.routines(:fast), copy order.routines(:medium), copy order.routines(:slow)]
@@ -35,7 +55,7 @@ fn Model.arrow(edit self, direction: Direction) {
   if not (0 <= to < 3 and 0 <= row + along < @lanes[lane].size) { return }
 
   if @is_holding {
-    @past.push((@lanes, @selected))
+    @past.push((@lanes, @budgets, @selected))
     @lanes[lane].remove(row)
     @lanes[to].insert(min(row + along, @lanes[to].size), @selected)
   } else {
@@ -48,13 +68,19 @@ fn Model.take_press(edit self, press: Press) {
     :arrow(direction) => @arrow(direction)
     :space => @is_holding = not @is_holding
     :escape => @is_holding = false
-    :undo => if @past.pop() is some((lanes, moved)) { (@lanes, @selected) = (lanes, moved) }
-    :save => @saved = @lanes
+    :undo => if @past.pop() is some((lanes, budgets, moved)) {
+      (@lanes, @budgets, @selected) = (lanes, budgets, moved else @selected)
+    }
+    :save => @saved = (@lanes, @budgets)
+    :budget(index, typed) => if @budgets[index] != typed.budget {
+      @past.push((@lanes, @budgets, none))
+      @budgets[index] = typed.budget
+    }
     :quit_and_go_back | :look_around(_) => {}
   }
 }
 
-table key_for(press: Press) -> Str {
+table key_for(press: Press) -> Text {
   :arrow(:up)                => up
   :arrow(:down)              => down
   :arrow(:left)              => left
@@ -69,21 +95,27 @@ table key_for(press: Press) -> Str {
   :look_around(:responses)   => "v"
   :look_around(:play)        => "p"
   :look_around(:later_write) => "."
+  :budget(index, typed)      => "{index + 1}b{typed.digits}\r"
 }
 
 type Presses = List<Press> where it.size <= 64
 
-test "any keys select, move, undo, save and quit as they do in a plain model" (
+test "any keys select, move, budget, undo, save and quit as they do in a plain model" (
   moves: List<samples.Move>,
   presses: Presses,
 ) {
   set_time_limit(120s)
   order = samples.order_after(moves)
   var sitting = Sitting(order)
-  var model = Model { lanes: lanes_of(order), saved: lanes_of(order), selected: :throttle_drive }
+  var model = Model {
+    lanes: lanes_of(order),
+    saved: (lanes_of(order), [none; 8]),
+    selected: :throttle_drive,
+  }
+
   for press in presses {
     // With nothing to lose, q would end the sitting, so that's left until last.
-    if press is :quit_and_go_back and model.lanes == model.saved { continue }
+    if press is :quit_and_go_back and model.is_saved() { continue }
 
     var screen = sitting.press(key_for(press))
     if press is :quit_and_go_back {
@@ -92,13 +124,13 @@ test "any keys select, move, undo, save and quit as they do in a plain model" (
     }
 
     model.take_press(press)
-    expect lanes_of(sitting.state.order) == model.lanes
+    expect lanes_of(sitting.state.order) == model.lanes and sitting.state.budgets == model.budgets
     expect sitting.selection().contains(model.selected.title)
     expect screen.contains("»") == model.is_holding
-    expect screen.contains(if model.lanes == model.saved { "· saved" } else { "· changed" })
+    expect screen.contains(if model.is_saved() { "· saved" } else { "· changed" })
     expect not sitting.session.has_quit()
   }
 
   _ = sitting.press("q")
-  expect sitting.session.has_quit() == (model.lanes == model.saved)
+  expect sitting.session.has_quit() == model.is_saved()
 }

@@ -32,6 +32,12 @@ test "Ctrl-C isn't a success" {
   expect main() == 130
 }
 
+test "Ctrl-C works while a budget is being typed" {
+  run_as_written()
+  Stdin.after(1s, "b12\x03")
+  expect main() == 130
+}
+
 test "the terminal is put back after SIGTERM" {
   run_as_written()  // If the signal were lost, the program would rightly keep running.
   Signals.after(1s, :term)
@@ -94,6 +100,7 @@ type FailingChange = Int where 0 <= it <= 9
 type Step =
   | move_down
   | move_up
+  | set_budget(is_tight: Bool)
   | undo
   | press(Key)
   | burst(Key, Key, Key?)
@@ -123,6 +130,8 @@ fn Desk.take_step(edit self, step: Step) -> Text {
   match step {
     :move_down => return @press(" " + down + " ")
     :move_up => return @press(" " + up + " ")
+    :set_budget(is_tight) =>
+      return @press(sitting.budget_keys(4, if is_tight { 12_000 } else { 25_000 }))
     :undo => return @press("u")
     :press(_) | :burst(_, _, _) => {}
     :press_on_bad_disk(_, change) => Fs.failing_changes = [change]

@@ -426,6 +426,46 @@ test "a file that isn't a saved order is refused, and left alone" with scenarios
   })
 }
 
+test "a budget is saved and reopened, and one that's edited by hand is honored" with scenarios {
+  scenarios.run(main.main, autostart: false, () => {
+    first = start()
+    press(first, "4b12000\r", "· changed")
+    press(first, "s", "· saved")
+    quit(first)
+    saved = read_file("lanes.json") else panic("it was saved")
+    packed = saved.words().list().join("")
+    expect packed.contains(`"output":"throttle","longest_us":10445,"response_us":20445}`)
+    expect packed.contains(
+      `"budgets":[{"sensor":"pedal","output":"throttle","budget_us":12000,"is_met":false}]`
+    )
+
+    second = start()
+    press(second, "v", "12,000  missed by 8,445")
+    expect title(second).contains("· saved")
+    quit(second)
+
+    write_file("lanes.json", saved.replace("12000", "25000"))
+    third = start()
+    press(third, "v", "25,000  met")
+    expect title(third).contains("· figures out of date")
+    press(third, "s", "· saved")
+    expect read_file("lanes.json")
+      == saved.replace("12000", "25000").replace(`"is_met": false`, `"is_met": true`)
+  })
+}
+
+test "keys in the budget's field write nothing, and q guards the new budget" with scenarios {
+  scenarios.run(main.main, autostart: false, () => {
+    program = start()
+    press(program, "b12sq3\x7f000\r", "1 budget missed")
+    expect read_file("lanes.json") is none
+
+    press(program, "q", "The budgets have changed.")
+    quit(program, "s")
+    expect read_file("lanes.json") == file_of(Order.initial(), budgets_of([(4, 12_000)]))
+  })
+}
+
 test "a file with a wrong budget is refused with the reason" with scenarios {
   scenarios.run(main.main, autostart: false, () => {
     saved = file_of(Order.initial(), budgets_of([(1, 1_500), (4, 12_000)]))

@@ -12,6 +12,9 @@ pub const down = "\x1b[B"
 pub const right = "\x1b[C"
 pub const left = "\x1b[D"
 
+// The keys that give the route with that number a budget.
+pub fn budget_keys(number: Int, budget: Int) -> Text { "{number}b{budget}\r" }
+
 // The program as someone at a terminal meets it.
 pub data Sitting { state: App, session: ui.Session }
 

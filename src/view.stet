@@ -1,7 +1,8 @@
 // How the screen is laid out, and what each key does.
 import extra/term_ui as ui
 import extra/tui { Style }
-import ./app { App, Request }
+import ./app { App, BudgetField, Request }
+import ./budget_field
 import ./budgets { no_budgets }
 import ./controller { routes }
 import ./delays_view
@@ -79,6 +80,9 @@ fn panels(state: App, has_room_for_both: Bool) {
   }
 
   status_line(state, has_room_for_both)
+  if state.budget_field is some(field) and not state.is_confirming_quit {
+    budget_field.show(state, field)
+  }
 }
 
 fn file_status(state: App) -> (Text, Style) {
@@ -113,10 +117,12 @@ fn title_bar(state: App) {
 }
 
 fn handle_keys(edit state: App, has_room_for_both: Bool, use_file: fn(edit App, Request) -> Bool) {
-  ui.intercept_keys(_ => {
+  ui.intercept_keys(event => {
     // A refusal stays until it has been drawn, whatever was typed behind it.
     if state.theirs() is none or state.is_offer_drawn { state.warning.clear() }
-    false
+
+    // The question at q can be asked over an open field, from a screen that's too small to show it.
+    not state.is_confirming_quit and budget_field.take_key(edit state, event)
   })
 
   if ui.is_pressed(:up) { state.go(:up) }
@@ -136,25 +142,27 @@ fn handle_keys(edit state: App, has_room_for_both: Bool, use_file: fn(edit App, 
   if ui.is_pressed(:char('p')) { state.play_or_pause() }
   if ui.is_pressed(:char(',')) { state.step_write(-1) }
   if ui.is_pressed(:char('.')) { state.step_write(1) }
+  if ui.is_pressed(:char('b')) { state.budget_field = BudgetField {} }
   if ui.is_pressed(:char('u')) { state.undo() }
   if ui.is_pressed(:char('s')) { _ = use_file(edit state, :save) }
   if state.is_offer_drawn and ui.is_pressed(:char('R')) { _ = use_file(edit state, :replace) }
 }
 
-// Why q asks, if the reason is in the file.
-fn file_trouble(state: App) -> Text? {
+// Why q asks, if the reason isn't just a new order.
+fn reason_to_ask(state: App) -> Text? {
   match state.difference {
     some(:changed(_)) => "Something else changed the file."
     some(:removed) => "The file was removed."
     some(:unreadable(reason)) => "The file can't be read: {reason}."
     none if state.has_stale_figures => "The file has figures out of date."
+    none if state.budgets != state.baseline().budgets => "The budgets have changed."
     none => none
   }
 }
 
 fn quit_dialog(edit state: App, offers_to_replace: Bool, use_file: fn(edit App, Request) -> Bool) {
   ui.dialog("quit", "Save the new order before quitting?", () => {
-    if file_trouble(state) is some(trouble) { ui.text(trouble, style: alarm) }
+    if reason_to_ask(state) is some(reason) { ui.text(reason, style: alarm) }
     if offers_to_replace {
       ui.text("R replaces the file.", style: alarm)
       if ui.is_pressed(:char('R'), help: "replace") and state.is_offer_drawn {
@@ -200,5 +208,5 @@ fn status_line(state: App, has_room_for_both: Bool) {
 // the border that's below a panel's last element.
 fn border_hints(state: App, has_room_for_both: Bool) {
   other = if state.are_responses_in_view(has_room_for_both) { "delays" } else { "responses" }
-  ui.overlay(:below, () => look.key_hints([("v", other)]))
+  ui.overlay(:below, () => look.key_hints([("v", other), ("b", "budget")]))
 }

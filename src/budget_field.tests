@@ -1,0 +1,91 @@
+import ./budgets { no_budgets }
+import ./samples { budgets_of }
+import ./sitting { Sitting, budget_keys, down, panel, single_spaced }
+
+const backspace = "\x7f"
+const escape = "\x1b"
+
+fn is_open(screen: Str) -> Bool { screen.contains("Budget for") }
+
+test "a budget is unsaved work, and each change to it is one step for u" {
+  var sitting = Sitting(size: (80, 20))
+  sitting.state.saved = none
+  met = sitting.press(budget_keys(4, 20_445))
+  expect met.contains("all budgets met") and met.contains("· changed")
+
+  delays = sitting.press(budget_keys(4, 20_444))
+  expect delays.contains("Longest delay") and delays.contains("1 budget missed")
+  timeline = sitting.press("t")
+  expect timeline.contains("on the timeline") and timeline.contains("1 budget missed")
+  expect single_spaced(panel(sitting.press("v"), "Budget in µs")[3]) == "20,444 missed by 1"
+
+  expect single_spaced(panel(sitting.press("u"), "Budget in µs")[3]) == "20,445 met"
+  _ = sitting.press("uq")
+  expect sitting.state.budgets == no_budgets and sitting.session.has_quit()
+}
+
+test "the field starts empty, and names the route and any present budget" {
+  var sitting = Sitting(size: (80, 20))
+  fresh = sitting.press("7b")
+  expect fresh.contains("Budget for Coolant → Injector") and fresh.contains("no budget now")
+
+  again = sitting.press("1000000\rb")
+  expect again.contains("It's 1,000,000 µs. Leave empty to remove it.")
+  expect again.contains(">   µs") and again.contains("Esc cancel")
+  expect again.contains("all budgets met")
+}
+
+test "a number out of range is refused, and can be mended" {
+  var sitting = Sitting(size: (80, 20))
+  digits = each("0", "000", "1000001", "18446744073709551617", "9".repeat(100))
+  refused = sitting.press("b{digits}\r")
+  expect is_open(refused) and refused.contains("Refused: it has to be from 1 to 1,000,000 µs.")
+  expect sitting.state.budgets == no_budgets
+
+  mended = sitting.press(backspace.repeat(digits.size + 1) + "1")
+  expect mended.contains("> 1  µs") and not mended.contains("Refused")
+  expect not is_open(sitting.press("\r")) and sitting.state.budgets == budgets_of([(4, 1)])
+}
+
+test "the end of a long number stays in sight, and leading zeros don't count" {
+  var sitting = Sitting()
+  expect sitting.press("b" + "0".repeat(100) + "750").contains("000750  µs")
+  _ = sitting.press("\r")
+  expect sitting.state.budgets == budgets_of([(4, 750)])
+}
+
+test "Enter sets, Esc cancels, and Enter on nothing removes" {
+  var sitting = Sitting()
+  _ = sitting.press("b12sq3{backspace}000\r")
+  expect sitting.state.route_index == 3 and sitting.state.budgets == budgets_of([(4, 12_000)])
+  expect sitting.state.needs_saving() and not sitting.state.is_confirming_quit
+
+  expect not is_open(sitting.press("b5" + escape))
+  expect sitting.state.budgets == budgets_of([(4, 12_000)])
+  expect not is_open(sitting.press("b\r")) and sitting.state.budgets == no_budgets
+}
+
+test "other keys do nothing while the field is open" {
+  var sitting = Sitting()
+  sitting.state.note_difference(:changed(copy "hello".bytes))
+  _ = sitting.press(" " + down + "b12")
+  before = sitting.wait(1s)
+  for key in " bfpqRstuv,.-+x٣\t\x1a".char_list().map(key => "{key}") + [down, "\x1b[Z", "\x1b5"] {
+    expect sitting.press(key) == before and not sitting.session.has_quit()
+  }
+
+  // The routine is still held, since Esc was the field's.
+  expect sitting.press(escape).contains("»")
+}
+
+test "a screen that's too small keeps the field for later, and q still works there" {
+  var sitting = Sitting()
+  _ = sitting.press(budget_keys(1, 5) + "b12")
+  sitting.session.resize((60, 15))
+  expect not is_open(sitting.press("3\r"))
+  expect sitting.press("q").contains("before quitting?")
+
+  sitting.session.resize((80, 24))
+  expect not is_open(sitting.press("4"))
+  expect sitting.press(escape).contains("> 12  µs")
+}
