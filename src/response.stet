@@ -28,7 +28,7 @@ fn Flow.through(self, next: Timing) -> Flow {
 pub fn time(order: Order, route: Route) -> Int? {
   claim (result is none) == (tracing.chain(order, route) is none)
   claim if tracing.chain(order, route) is some(timings) and result is some(longest) {
-    is_longest_wait(timings, longest)
+    is_longest_wait(timings, longest) and 0 < longest < 25 * pattern_length
   }
 
   claim never panics
@@ -53,6 +53,7 @@ spec fn is_longest_wait(timings: Chain, time: Int) -> Bool {
 
 fn longest_wait(timings: Chain) -> Int {
   claim is_longest_wait(timings, result)
+  claim 0 < result < 25 * pattern_length
   claim never panics
 
   first = timings[0]
