@@ -5,6 +5,7 @@ import ./document { Difference }
 import ./order { Order, Place }
 import ./plan { Plan }
 import ./playback { Playhead }
+import ./search
 import ./tracing { Journey }
 
 pub type Direction = up | down | left | right
@@ -17,7 +18,10 @@ pub type Playback = stopped | playing(ticks: Size) | paused(ticks: Size)
 pub type Request = look | save | replace
 
 // One step for undo, with what it replaced.
-pub type Change = move(before: Order, moved: Routine) | budget(before: Budgets)
+pub type Change =
+  | move(before: Order, moved: Routine)
+  | search(before: Order)
+  | budget(before: Budgets)
 
 // What has been typed for the traced route's budget, and whether Enter has just refused it.
 pub data BudgetField { digits: Text = "", is_refused: Bool = false }
@@ -55,6 +59,8 @@ pub data App {
   is_confirming_quit: Bool = false,
   // This is shown until the next key.
   warning: Text = "",
+  // What the search did, or why it did nothing. This too is shown until the next key.
+  finding: Text = "",
 }
 
 pub fn App.new(file_name: Str, saved: Plan?, has_stale_figures: Bool = false) -> App {
@@ -190,6 +196,29 @@ fn App.move_selected(edit self, direction: Direction) {
   @rewind()
 }
 
+pub fn App.find_better_order(edit self) {
+  claim @budgets == old @budgets
+  claim @order
+    == if search.find_better(old @order, @budgets) is :found(better, _) {
+      better
+    } else {
+      old @order
+    }
+
+  @finding = match search.find_better(@order, @budgets) {
+    :found(better, moves) => {
+      @history.push(:search(@order))
+      @order = better
+      @rewind()
+      "Moved {moves.map(move => move.routine.title).join(" and ")}. Press u to take that back."
+    }
+    :overloaded => "Nothing moved: a lane is overloaded."
+    :nothing_missed => "Nothing moved: no budget is missed."
+    :nothing_qualifies =>
+      "Nothing moved: no order within two moves qualifies. One further away might."
+  }
+}
+
 // Sets the budget that's in the field, or removes it if that's empty.
 pub fn App.enter_budget(edit self) {
   edit field = @budget_field else return
@@ -212,6 +241,10 @@ pub fn App.undo(edit self) {
   match change {
     :move(order, moved) => {
       (@order, @selected) = (order, moved)
+      @rewind()
+    }
+    :search(order) => {
+      @order = order
       @rewind()
     }
     :budget(budgets) => @budgets = budgets

@@ -1,12 +1,14 @@
 // Presses keys on the real screen, and compares what they do with three plain lists and the
 // budgets.
+import ./response
 import ./samples
-import ./sitting { Sitting, down, left, right, up }
+import ./sitting { Sitting, budget_keys, down, left, right, up }
 
 type Press =
   | arrow(Direction)
   | space
   | escape
+  | find
   | undo
   | save
   | quit_and_go_back
@@ -71,6 +73,14 @@ fn Model.take_press(edit self, press: Press) {
     :undo => if @past.pop() is some((lanes, budgets, moved)) {
       (@lanes, @budgets, @selected) = (lanes, budgets, moved else @selected)
     }
+    :find => {
+      // search.tests checks which order this is.
+      order = Order.from_lanes(@lanes) catch _ { panic("a routine was lost") }
+      if search.find_better(order, @budgets) is :found(better, _) {
+        @past.push((@lanes, @budgets, none))
+        @lanes = lanes_of(better)
+      }
+    }
     :save => @saved = (@lanes, @budgets)
     :budget(index, typed) => if @budgets[index] != typed.budget {
       @past.push((@lanes, @budgets, none))
@@ -87,6 +97,7 @@ table key_for(press: Press) -> Text {
   :arrow(:right)             => right
   :space                     => " "
   :escape                    => "\x1b"
+  :find                      => "f"
   :undo                      => "u"
   :save                      => "s"
   :quit_and_go_back          => "q"
@@ -100,7 +111,7 @@ table key_for(press: Press) -> Text {
 
 type Presses = List<Press> where it.size <= 64
 
-test "any keys select, move, budget, undo, save and quit as they do in a plain model" (
+test "any keys select, move, budget, find, undo, save and quit as they do in a plain model" (
   moves: List<samples.Move>,
   presses: Presses,
 ) {
@@ -133,4 +144,66 @@ test "any keys select, move, budget, undo, save and quit as they do in a plain m
 
   _ = sitting.press("q")
   expect sitting.session.has_quit() == model.is_saved()
+}
+
+fn response_times(sitting: Sitting) -> List<Int> {
+  routes.filter_map(route => response.time(sitting.state.order, route))
+}
+
+test "f mends the pair with one move, and then says why it does nothing" {
+  var sitting = Sitting(size: (80, 20))
+  screen = sitting.press(budget_keys(4, 12_000) + "vf")
+  expect screen.contains("Moved Torque demand.") and screen.contains("11,365   -9,080")
+  expect screen.contains("12,000  met") and screen.contains("all budgets met")
+  mended =
+    samples.order_after([samples.Move { routine: :throttle_drive, lane: :medium, position: 2 }])
+  expect sitting.state.order == mended
+
+  expect sitting.press("f").contains("Nothing moved: no budget is missed.")
+  expect sitting.state.order == mended
+
+  // This moves Air model to the 1 ms lane.
+  overloaded = sitting.press(down + " " + left)
+  expect overloaded.contains("1 budget missed") and overloaded.contains("q quit")
+  expect overloaded.contains("4 Pedal → Throttle     overloaded")
+  before = copy sitting.state.order
+  expect sitting.press("f").contains("Nothing moved: a lane is overloaded.")
+  expect sitting.state.order == before
+}
+
+test "f makes two moves at a time, and one u takes both back" {
+  var sitting = Sitting(size: (80, 20))
+  screen = sitting.press(budget_keys(8, 30_000) + "vf")
+  expect screen.contains("Moved Injector drive and Lambda control. Press u to take that back.")
+  expect screen.contains("30,000  missed by 75,370")
+  medium = copy Order.initial().routines(:medium)
+  expect sitting.state.order.routines(:medium) == medium + [:injector_drive]
+  expect sitting.state.order.routines(:slow) == [:heat_model, :fan_control, :lambda_control]
+
+  expect sitting.press("f").contains("Moved Heat model and Fan control.")
+  expect sitting.state.order.routines(:medium)
+    == medium + [:injector_drive, :heat_model, :fan_control]
+  expect response_times(sitting) == [1_410, 12_480, 1_295, 20_445, 11_790, 114_630, 20_000, 15_370]
+
+  _ = sitting.press("uu")
+  expect sitting.state.plan()
+    == Plan { order: Order.initial(), budgets: samples.budgets_of([(8, 30_000)]) }
+}
+
+test "f lets a route without a budget grow, but doesn't break a budget that's met" {
+  var sitting = Sitting(size: (80, 20))
+  expect sitting.press(budget_keys(1, 1_250) + "f").contains("all budgets met")
+  expect sitting.state.order.routines(:fast)
+    == [:knock_detect, :crank_decode, :spark_timing, :injector_drive]
+  expect response_times(sitting)[0] == 1_250 and response_times(sitting)[2] == 1_410
+
+  expect sitting.press("u" + budget_keys(3, 1_295) + "f")
+    .contains("Nothing moved: no order within two moves qualifies. One further away might.")
+  expect sitting.state.order == Order.initial()
+}
+
+test "a new order from f stops the playback, and so does taking it back" {
+  var sitting = Sitting()
+  _ = sitting.press(budget_keys(4, 12_000) + each("pf", "fpu"))
+  expect sitting.state.playback is :stopped
 }

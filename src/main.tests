@@ -101,6 +101,7 @@ type Step =
   | move_down
   | move_up
   | set_budget(is_tight: Bool)
+  | find
   | undo
   | press(Key)
   | burst(Key, Key, Key?)
@@ -132,6 +133,7 @@ fn Desk.take_step(edit self, step: Step) -> Text {
     :move_up => return @press(" " + up + " ")
     :set_budget(is_tight) =>
       return @press(sitting.budget_keys(4, if is_tight { 12_000 } else { 25_000 }))
+    :find => return @press("f")
     :undo => return @press("u")
     :press(_) | :burst(_, _, _) => {}
     :press_on_bad_disk(_, change) => Fs.failing_changes = [change]

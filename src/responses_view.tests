@@ -57,7 +57,7 @@ test "every view has the hints on its border, once" {
   var sitting = Sitting(order, each((80, 20), (80, 35), (80, 36), (200, 60)))
   screen = sitting.press(each("", "t", "v", "vt"))
   hint = if screen.contains("Response time") { "╰ v delays " } else { "╰ v responses " }
-  expect screen.count("{hint} b budget ") == 1 and screen.contains("q quit")
+  expect screen.count("{hint} b budget  f find order ") == 1 and screen.contains("q quit")
 }
 
 fn expect_times_and_changes(order: Order, saved: Order) {

@@ -120,6 +120,7 @@ fn handle_keys(edit state: App, has_room_for_both: Bool, use_file: fn(edit App, 
   ui.intercept_keys(event => {
     // A refusal stays until it has been drawn, whatever was typed behind it.
     if state.theirs() is none or state.is_offer_drawn { state.warning.clear() }
+    state.finding.clear()
 
     // The question at q can be asked over an open field, from a screen that's too small to show it.
     not state.is_confirming_quit and budget_field.take_key(edit state, event)
@@ -143,6 +144,7 @@ fn handle_keys(edit state: App, has_room_for_both: Bool, use_file: fn(edit App, 
   if ui.is_pressed(:char(',')) { state.step_write(-1) }
   if ui.is_pressed(:char('.')) { state.step_write(1) }
   if ui.is_pressed(:char('b')) { state.budget_field = BudgetField {} }
+  if ui.is_pressed(:char('f')) { state.find_better_order() }
   if ui.is_pressed(:char('u')) { state.undo() }
   if ui.is_pressed(:char('s')) { _ = use_file(edit state, :save) }
   if state.is_offer_drawn and ui.is_pressed(:char('R')) { _ = use_file(edit state, :replace) }
@@ -187,7 +189,9 @@ fn save_and_quit(edit state: App, request: Request, use_file: fn(edit App, Reque
 }
 
 fn status_line(state: App, has_room_for_both: Bool) {
-  if not state.warning.is_empty() { return ui.text(" {state.warning}", style: alarm) }
+  if not state.finding.is_empty() { ui.text(" {state.finding}", style: strong) }
+  if not state.warning.is_empty() { ui.text(" {state.warning}", style: alarm) }
+  if not state.finding.is_empty() or not state.warning.is_empty() { return }
 
   var hints: List<(Str, Str)> = [
     ("↑↓←→", if state.is_holding { "move" } else { "select" }),
@@ -208,5 +212,5 @@ fn status_line(state: App, has_room_for_both: Bool) {
 // the border that's below a panel's last element.
 fn border_hints(state: App, has_room_for_both: Bool) {
   other = if state.are_responses_in_view(has_room_for_both) { "delays" } else { "responses" }
-  ui.overlay(:below, () => look.key_hints([("v", other), ("b", "budget")]))
+  ui.overlay(:below, () => look.key_hints([("v", other), ("b", "budget"), ("f", "find order")]))
 }

@@ -72,4 +72,16 @@ fn main() {
   expect_saved("lanes.json", theirs)
   converse(program, [("· saved", "q"), ("R replaces the file.", "R")], "hello")
   expect_saved("lanes.json", `"is_overloaded": true`)
+
+  // Meet a budget with f. Then search with every budget as tight as it can be.
+  tightest = ["1", "2", "3", "4", "5", "6", "7", "8"].map(route => "{route}b1\r").join("")
+  converse("{program} orders/budgets.json", [
+    ("b budget", "8b30000\r"),
+    ("1 budget missed", "ff"),
+    ("all budgets met", tightest + "f".repeat(20) + "qs"),
+  ])
+  converse("{program} orders/budgets.json", [
+    ("8 budgets missed", "f"),
+    ("no order within two moves qualifies", "q"),
+  ])
 }
