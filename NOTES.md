@@ -47,6 +47,7 @@ None.
 - The change in a delay or a response time is from the saved order, or from the built-in one until
   there's a file.
 - If the timeline has taken the place of the delays, `v` shows the response times at once.
+- On a narrow screen, the file's name is cut short to make room for the count of missed budgets.
 - A budget is a whole number of µs from 1 to 1,000,000. In its field, digits and Backspace edit, Enter
   sets it, Enter on nothing removes it, and Esc cancels. A number out of range is refused and stays in
   the field. Any other key but Ctrl-C does nothing there, and nor does a paste.

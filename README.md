@@ -4,7 +4,9 @@ A full-screen terminal program that shows how old a sensor reading is by the tim
 output. An invented engine controller runs twelve routines in lanes of 1, 10 and 100 ms, and faster
 lanes interrupt slower ones. You move the routines, and see each lane's load, the longest delay from
 each sensor to each output, and every *backward pair*: a routine that runs ahead of the one that it
-reads from, and so gets the value a whole cycle late.
+reads from, and so gets the value a whole cycle late. You can also give each route a budget for its
+*response time*, which is the longest that a change at the sensor can take to reach the output, and
+have the program look for an order that meets the budgets.
 
     stet build
     tmp/main               # opens lanes.json, or the built-in order if there's no such file
@@ -13,7 +15,8 @@ reads from, and so gets the value a whole cycle late.
 It needs a terminal of at least 80 by 20. With 36 rows, the delays and the timeline are both shown.
 
 **Try this.** Press `p` to watch a pedal reading take 10,445 µs to reach the throttle. Then press
-Space and Down to put Throttle drive after Torque demand, and it takes 1,365 µs.
+Space and Down to put Throttle drive after Torque demand, and it takes 1,365 µs. Press `v` for the response
+times, `8` and `b` to give Coolant → Fan a budget of 30000, and `f` twice to meet it.
 
 | Key | What it does |
 |-|-|
@@ -21,32 +24,52 @@ Space and Down to put Throttle drive after Torque demand, and it takes 1,365 µs
 | Space or Enter | Grab or drop the selected routine. Esc drops it too |
 | Tab, Shift-Tab, `1` to `8` | Choose the route from a sensor to an output that's traced |
 | `t` | Switch between the delays and the timeline |
+| `v` | Show or hide the response times and budgets, in place of the delays |
+| `b` | Set the traced route's budget, from 1 to 1,000,000 µs. Enter on nothing removes it |
+| `f` | Make the one or two moves that come closest to meeting the budgets |
 | `p` | Play the reading along the timeline, or pause it |
 | `,` and `.` | Trace an earlier or a later write of the output |
-| `u` | Undo a move |
+| `u` | Undo a move, a change to a budget, or all that one `f` did |
 | `s` | Save, unless something else has written the file |
 | `R` | Replace what something else wrote, while the title or the question at `q` offers to |
-| `q` | Quit, and ask first if the order isn't saved, or the file is out of date or isn't as it was left |
+| `q` | Quit, and ask first if the order or a budget isn't saved, or the file is out of date or isn't as it was left |
 
 In a backward pair, ▼ marks the reader and ▲ the writer, and ◆ is a routine that's both. On the
 timeline, █ is a run that carries the reading, ░ is another run of that routine, and a line is a
 wait. The line is double if a backward pair causes it.
 
+Once there's a budget, the title says how many are missed. `f` won't overload a lane, break a budget
+that's met, or more than double the response time of a route that has none. It looks only two moves
+ahead, so there may be a better order that it doesn't find.
+
 The file is JSON. For each lane it has the routines in order, the load, whether it's overloaded, when
-it ends, its backward pairs, and the longest delay to each output that it writes. If you edit it by
-hand, the title says "figures out of date" until `s` has put them right.
+it ends, its backward pairs, and the longest delay and the response time to each output that it
+writes. Then come the budgets, each with whether it's met. You can edit the order and the budgets by
+hand, and if that makes a figure wrong, the title says "figures out of date" until `s` has put it right.
+So it does for a file from before there were response times.
 
 ## What's proved
 
-These hold for every order.
+These hold for every order, with any budgets.
 
-- Every order gets an answer. Working out its loads, overloads, timings, delays, breakdowns, backward
-  pairs and the reading that the timeline follows never panics. Nor does moving a routine, making
-  the text of a file, or reading an order from any bytes at all.
+- Every order gets an answer. Working out its loads, overloads, timings, delays, response times,
+  breakdowns, backward pairs and the reading that the timeline follows never panics. Nor does judging a
+  budget, moving a routine, searching for a better order, making the text of a file, or reading an
+  order from any bytes at all.
 - Along a traced route, each routine uses the newest value that was written before it started.
 - No write of an output, in any turn, uses a reading older than the route's delay, and one write in
   the pattern uses a reading just that old. A route has no delay only if it passes through an
   overloaded lane.
+- No change at a sensor waits longer than the route's response time for a write that uses a later
+  reading, and some change waits just that long. A route has no response time only if it passes through
+  an overloaded lane.
+- A budget is judged to be met exactly when its route has a response time that's within it, and
+  otherwise to be missed by just the difference, or by an overload. The count of missed budgets is zero
+  exactly when all are met. Any other count is only tested.
+- If any order within two moves qualifies, by the rules in NOTES.md, `f` takes one that does, with the
+  least excess, then the fewest moves, then the least sum of response times. Otherwise it leaves the
+  order alone, and the search gives the right reason. It never overloads a lane, breaks a met budget
+  or alters a budget.
 - A breakdown lists the route's routines with their lanes, and its waits and runs add up to the
   delay. No run is shorter than its routine's cost, and no wait lasts until the value is written over.
 - The reading that the timeline follows is carried by runs that its routines really make, and is as
@@ -61,11 +84,13 @@ These hold for every order.
 - Every routine is in exactly one place, even in an order that was read from an edited file, and
   moving one keeps the order of the others.
 - The text of a saved file gives each lane its own routines, load, overload mark, end and backward
-  pairs, and the delays of just the routes whose output it writes. It reads back as the same order.
+  pairs, and the delays and response times of just the routes whose output it writes. It lists just the
+  budgets that are set, in route order, and calls each met exactly when it is. It reads back as the same
+  order and budgets.
 - The check for figures that are out of date passes every saved file, and passes a file only if it reads
-  as just what a save of its order would.
-- Files are only written by a save, and after a save the order counts as saved only if it succeeded.
-  The look at the file that `q` takes never saves.
+  as just what a save of its order and budgets would.
+- Files are only written by a save, and after a save the order and the budgets count as saved only if
+  it succeeded. The look at the file that `q` takes never saves.
 
 The proofs stop at the figures and at the file's text. They take the routes as given, and don't cover
 drawing, which could still panic, what the disk does, or which file a save may write over.
@@ -74,20 +99,26 @@ drawing, which could still panic, what the disk does, or which file a save may w
 
 Most of these use generated orders, with and without overloads, and a few extreme ones.
 
-- That those rules add up to a real processor. Timings, overloads and delays are compared with a model
-  that steps through every microsecond.
+- That those rules add up to a real processor. Timings, overloads, delays and response times are
+  compared with a model that steps through every microsecond.
 - That the screen shows the right figures. When each lane ends, each wait and run of a breakdown,
   every cell of the timeline and each stage of its playback are compared with the same model, at 80
   columns, and the timeline at three wider sizes too. The loads, the changes in the delays and the
   marks of backward pairs are worked out again from the order.
+- That the table of response times has the right figures and changes, and that it and the title call a
+  budget met just when it is on that model.
 - That in the list of delays, a delay that grew is red, one that shrank is green, and the traced route
-  alone is underlined. The other panels' colors aren't tested.
+  alone is underlined. The colors of the response times and budgets have a few examples, and the
+  other panels' aren't tested.
 - Finding the routes from sensors to outputs.
-- The keys. Selecting, moving, undoing, saving and quitting are compared with a plain model.
+- The keys. Selecting, moving, setting budgets, `f`, undoing, saving and quitting are compared with a
+  plain model. Editing in the budget's field, and the words in which `f` answers, have examples.
+- That a file is refused if a budget is for an unknown route, out of range or given twice, and that one
+  with a `response_us` or an `is_met` left out opens as out of date.
 - That a save succeeds when it should, and that the file's text gets to the disk and back, including a
   crash or a power cut during a save, and two copies saving at once.
-- That the title and `q` tell the truth about the file, after any mix of moves, undos and failed saves,
-  and whether it has wrong figures, was changed, was removed or can't be read.
+- That the title and `q` tell the truth about the file, after any mix of moves, budgets, undos and
+  failed saves, and whether it has wrong figures, was changed, was removed or can't be read.
 - That only `s` and `R` write, and that what something else wrote is replaced only by `R`, from a screen
   that has offered it, even if keys are typed in a burst. A save can't see a write in the instant before
   its own takes effect, unless that comes from another copy of this program.
