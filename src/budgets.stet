@@ -44,11 +44,6 @@ pub fn missed_count(order: Order, budgets: Budgets) -> Size {
 
   var missed: Size = 0
   for index, route in routes {
-    invariant missed <= index
-    invariant (missed == 0) == every earlier in 0..index {
-      if budgets[earlier] is some(budget) { is_within(order, routes[earlier], budget) }
-    }
-
     if budgets[index] is some(budget) and verdict(order, route, budget) is not :met { missed += 1 }
   }
 

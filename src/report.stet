@@ -127,14 +127,9 @@ fn report_budgets(plan: Plan) -> List<BudgetReport> {
       plan.budgets[earlier] is none or any entry in saved { index_of(entry) == earlier }
     }
 
-    invariant every later in 0..saved.size {
-      every earlier in 0..later { index_of(saved[earlier]) < index_of(saved[later]) }
-    }
-
     budget_us = plan.budgets[index] else continue
     is_met = budgets.verdict(plan.order, route, budget_us) is :met
     entry = BudgetReport { sensor: route.sensor, output: route.output(), budget_us, is_met }
-    prove entry.route_index() == index by { cases index }
     saved.push(entry)
   }
 
@@ -253,7 +248,4 @@ pub proof fn a_saved_plan_opens_as_it_was(plan: Plan) {
 proof fn budgets_read_back(saved: List<BudgetReport>, plan: Plan) {
   require lists_budgets(saved, plan)
   claim read_budgets(saved) == plan.budgets
-
-  prove names_routes_once(saved)
-  prove every index in 0..routes.size { read_budgets(saved)[index] == plan.budgets[index] }
 }

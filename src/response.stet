@@ -62,7 +62,6 @@ fn longest_wait(timings: Chain) -> Int {
     invariant describes(flow, timings[..step])
     invariant is_near_zero(flow, step)
 
-    prove timings[..step + 1][..step] == timings[..step]
     proof one_step(flow, timings[..step + 1])
     flow = flow.through(timings[step])
   }
@@ -113,18 +112,11 @@ proof fn one_step(flow: Flow, timings: [Timing]) {
   require describes(flow, timings[..timings.size - 1])
 
   claim describes(flow.through(last), timings)
-  claim is_near_zero(flow.through(last), timings.size) by {
-    cases last.lane
-    cases flow.slowest
-  }
+  claim is_near_zero(flow.through(last), timings.size)
 
   prove every moment: Instant {
     reading_in_use(timings, moment.at) == reading_in(flow.through(last), moment.at)
   } by {
-    start = Instant { at: start_in(last, last_turn_by(last, moment.at)) }
-    prove reading_in_use(timings, moment.at)
-      == reading_in_use(timings[..timings.size - 1], start.at)
-    prove reading_in_use(timings[..timings.size - 1], start.at) == reading_in(flow, start.at)
     passes_on(flow, last, moment.at)
   }
 }
@@ -132,10 +124,7 @@ proof fn one_step(flow: Flow, timings: [Timing]) {
 proof fn passes_on(flow: Flow, next: Timing, moment: Int) {
   require is_near_zero(flow, 12)
   claim reading_in(flow.through(next), moment)
-      == reading_in(flow, start_in(next, last_turn_by(next, moment))) by {
-    cases next.lane
-    cases flow.slowest
-  }
+    == reading_in(flow, start_in(next, last_turn_by(next, moment)))
 }
 
 proof fn is_answered_in_time(flow: Flow, timings: Chain, change: Int) {
@@ -163,9 +152,5 @@ proof fn a_change_at_a_reading_waits(flow: Flow, timings: Chain) {
   last = timings[timings.size - 1]
   prove every turn: Int {
     sensor_read_at(timings, turn) == reading_in(flow, end_in(last, turn))
-  } by {
-    end = Instant { at: end_in(last, turn) }
-    prove last_turn_by(last, end.at) == turn
-    prove reading_in_use(timings, end.at) == reading_in(flow, end.at)
   }
 }

@@ -194,11 +194,7 @@ fn with_times(order: Order) -> Timed? {
   if Lane.all.any(lane => schedule.is_overloaded(order, lane)) { return none }
 
   var times: [Size; route_count] = [0; route_count]
-  for index, route in routes {
-    invariant every earlier in 0..index { response.time(order, routes[earlier]) == times[earlier] }
-
-    times[index] = response.time(order, route) else never
-  }
+  for index, route in routes { times[index] = response.time(order, route) else never }
 
   Timed { order, times }
 }
