@@ -1,4 +1,3 @@
-import arrays
 import ./budgets { no_budgets }
 import ./samples { Aims, budgets_aimed_at, budgets_of, order_with, workable_order_after }
 
@@ -12,7 +11,8 @@ fn lanes_of(order: Order) -> Lanes {
 fn one_move_from(lanes: Lanes) -> List<Lanes> {
   var found = List<Lanes>()
   for routine in Routine.all {
-    rest = arrays.map(lanes, lane => lane.filter(other => other != routine))
+    var rest = copy lanes
+    for edit lane in rest { lane.retain(other => other != routine) }
     for lane in 0..3 {
       for at in 0..=rest[lane].size {
         var next = rest
