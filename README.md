@@ -15,8 +15,8 @@ have the program look for an order that meets the budgets.
 It needs a terminal of at least 80 by 20. With 36 rows, the delays and the timeline are both shown.
 
 **Try this.** Press `p` to watch a pedal reading take 10,445 µs to reach the throttle. Then press
-Space and Down to put Throttle drive after Torque demand, and it takes 1,365 µs. Press `v` for the response
-times, `8` and `b` to give Coolant → Fan a budget of 30000, and `f` twice to meet it.
+Space and Down to put Throttle drive after Torque demand, and it takes 1,365 µs. Press `v` for the
+response times, `8` and `b` to give Coolant → Fan a budget of 30000, and `f` twice to meet it.
 
 | Key | What it does |
 |-|-|
@@ -45,8 +45,8 @@ ahead, so there may be a better order that it doesn't find.
 The file is JSON. For each lane it has the routines in order, the load, whether it's overloaded, when
 it ends, its backward pairs, and the longest delay and the response time to each output that it
 writes. Then come the budgets, each with whether it's met. You can edit the order and the budgets by
-hand, and if that makes a figure wrong, the title says "figures out of date" until `s` has put it right.
-So it does for a file from before there were response times.
+hand, and if that makes a figure wrong, the title says "figures out of date" until `s` has put it
+right. So it does for a file from before there were response times.
 
 ## What's proved
 
