@@ -2,7 +2,10 @@
 
 ## Open questions about the spec
 
-None.
+- Should `f` clear the backward pairs even if that breaks a budget that's met? Clearing them can make a
+  route slower: with 15,370 as route 8's budget, clearing the two pairs that `f` leaves would take it
+  to 16,245. The ticket that asked for clearing doesn't mention this, and rule 12 forbids it. So for
+  now `f` moves nothing there, in any lane, and names the first route whose budget would break.
 
 ## Rules that must always hold
 
@@ -25,6 +28,9 @@ None.
     time and that's at most the budget.
 12. `f` never overloads a lane, breaks a met budget or alters a budget, and it finds a qualifying order
     whenever there's one within two moves. It never implies that no better order exists.
+13. When `f` says that it cleared the backward pairs, none is left, and every routine is still in the
+    lane that it was in.
+14. One `u` brings back exactly the order from before an `f` that moved anything.
 
 ## Other rules
 
@@ -54,14 +60,21 @@ None.
 - On a screen that's too small, an open field waits out of sight, and `q` works as that screen says.
 - Changing a budget is one step for `u`, and so is all that one `f` moves. Undoing either leaves the
   selection and the traced route alone. Entering the budget that a route already has isn't a step.
-- For `f`, a move takes one routine to any place in any lane, and the order between two moves may be
-  overloaded. An order's excess is the sum of the amounts by which it misses budgets. It qualifies if
-  its excess is smaller than now, no lane is overloaded, no met budget becomes missed, and no route
-  without a budget more than doubles its response time.
+- While a budget is missed, `f` searches. A move takes one routine to any place in any lane, and the
+  order between two moves may be overloaded. An order's excess is the sum of the amounts by which it
+  misses budgets. It qualifies if its excess is smaller than now, no lane is overloaded, no met budget
+  becomes missed, and no route without a budget more than doubles its response time.
 - `f` takes the least excess, then the fewest moves, then the least sum of the eight response times.
   Where two neighbors change places, it names just one of them as moved.
-- If `f` changes nothing, it gives the first reason that applies: a lane is overloaded, no budget is
-  missed (as when there are none), or no order within two moves qualifies.
+- If no lane is overloaded and no budget is missed (as when there are none), `f` clears the backward
+  pairs in all three lanes at once, and says how many. A press that meets the last budget stops there.
+- To clear them, each lane is refilled from the top. The next place goes to the earliest routine, in
+  the lane's present order, that reads nothing from a routine still waiting for a place in that lane.
+  There's no limit on how much slower that makes a route without a budget.
+- `f` leaves the selection and the traced route alone.
+- If `f` changes nothing, it adds no step for `u`, and gives the reason: a lane is overloaded, or else
+  no order within two moves qualifies, no budget is missed and there's no backward pair, or clearing
+  the pairs would break a budget. Whatever it says fits on one line at 80 by 20.
 - Ctrl-C (exit code 130) or a signal drops unsaved moves and budgets.
 - If the file holds what something else wrote, `s` is refused, and the title and the question at `q`
   then offer `R`. `s` does write a file that's missing, or that's back as this copy left it.
