@@ -1,5 +1,6 @@
 // The state of the interface, and what the engineer can do to it. It knows nothing of the screen.
 import ./budgets { Budget, Budgets }
+import ./clearing
 import ./controller { Lane, Route, Routine, routes }
 import ./document { Difference }
 import ./order { Order, Place }
@@ -20,7 +21,7 @@ pub type Request = look | save | replace
 // One step for undo, with what it replaced.
 pub type Change =
   | move(before: Order, moved: Routine)
-  | search(before: Order)
+  | reorder(before: Order)
   | budget(before: Budgets)
 
 // What has been typed for the traced route's budget, and whether Enter has just refused it.
@@ -59,7 +60,7 @@ pub data App {
   is_confirming_quit: Bool = false,
   // This is shown until the next key.
   warning: Text = "",
-  // What the search did, or why it did nothing. This too is shown until the next key.
+  // What f did, or why it did nothing. This too is shown until the next key.
   finding: Text = "",
 }
 
@@ -198,25 +199,42 @@ fn App.move_selected(edit self, direction: Direction) {
 
 pub fn App.find_better_order(edit self) {
   claim @budgets == old @budgets
-  claim @order
-    == if search.find_better(old @order, @budgets) is :found(better, _) {
-      better
-    } else {
-      old @order
-    }
+  claim @order == match search.find_better(old @order, @budgets) {
+    :found(better, _) => better
+    :nothing_missed if clearing.clear_pairs(old @order, @budgets) is :cleared(cleared, _) => cleared
+    else => old @order
+  }
 
   @finding = match search.find_better(@order, @budgets) {
     :found(better, moves) => {
-      @history.push(:search(@order))
-      @order = better
-      @rewind()
+      @reorder(better)
       "Moved {moves.map(move => move.routine.title).join(" and ")}. Press u to take that back."
     }
     :overloaded => "Nothing moved: a lane is overloaded."
-    :nothing_missed => "Nothing moved: no budget is missed."
+    :nothing_missed => @clear_backward_pairs()
     :nothing_qualifies =>
       "Nothing moved: no order within two moves qualifies. One further away might."
   }
+}
+
+// Returns what to say about it.
+fn App.clear_backward_pairs(edit self) -> Text {
+  match clearing.clear_pairs(@order, @budgets) {
+    :cleared(order, count) => {
+      @reorder(order)
+      "Cleared {count.with_noun("backward pair", "backward pairs")}. Press u to take that back."
+    }
+    :no_pairs => "Nothing moved: no budget is missed, and there's no backward pair."
+    :breaks_budget(index) =>
+      "Nothing moved: clearing the backward pairs would break route {index + 1}'s budget."
+  }
+}
+
+// This is one step for undo, however many routines it moves.
+fn App.reorder(edit self, take order: Order) {
+  @history.push(:reorder(@order))
+  @order = order
+  @rewind()
 }
 
 // Sets the budget that's in the field, or removes it if that's empty.
@@ -243,7 +261,7 @@ pub fn App.undo(edit self) {
       (@order, @selected) = (order, moved)
       @rewind()
     }
-    :search(order) => {
+    :reorder(order) => {
       @order = order
       @rewind()
     }

@@ -1,5 +1,7 @@
 // Presses keys on the real screen, and compares what they do with three plain lists and the
 // budgets.
+import arrays
+import ./backward
 import ./response
 import ./samples
 import ./sitting { Sitting, budget_keys, down, left, right, up }
@@ -74,12 +76,16 @@ fn Model.take_press(edit self, press: Press) {
       (@lanes, @budgets, @selected) = (lanes, budgets, moved else @selected)
     }
     :find => {
-      // search.tests checks which order this is.
+      // search.tests and clearing.tests check which order this is.
       order = Order.from_lanes(@lanes) catch _ { panic("a routine was lost") }
-      if search.find_better(order, @budgets) is :found(better, _) {
-        @past.push((@lanes, @budgets, none))
-        @lanes = lanes_of(better)
+      next = match search.find_better(order, @budgets) {
+        :found(better, _) => better
+        :nothing_missed if clearing.clear_pairs(order, @budgets) is :cleared(cleared, _) => cleared
+        else => return
       }
+
+      @past.push((@lanes, @budgets, none))
+      @lanes = lanes_of(next)
     }
     :save => @saved = (@lanes, @budgets)
     :budget(index, typed) => if @budgets[index] != typed.budget {
@@ -150,6 +156,8 @@ fn response_times(sitting: Sitting) -> List<Int> {
   routes.filter_map(route => response.time(sitting.state.order, route))
 }
 
+const nothing_to_do = "Nothing moved: no budget is missed, and there's no backward pair."
+
 test "f mends the pair with one move, and then says why it does nothing" {
   var sitting = Sitting(size: (80, 20))
   screen = sitting.press(budget_keys(4, 12_000) + "vf")
@@ -159,7 +167,7 @@ test "f mends the pair with one move, and then says why it does nothing" {
     samples.order_after([samples.Move { routine: :throttle_drive, lane: :medium, position: 2 }])
   expect sitting.state.order == mended
 
-  expect sitting.press("f").contains("Nothing moved: no budget is missed.")
+  expect sitting.press("f").contains(nothing_to_do)
   expect sitting.state.order == mended
 
   // This moves Air model to the 1 ms lane.
@@ -204,6 +212,123 @@ test "f lets a route without a budget grow, but doesn't break a budget that's me
 
 test "a new order from f stops the playback, and so does taking it back" {
   var sitting = Sitting()
-  _ = sitting.press(budget_keys(4, 12_000) + each("pf", "fpu"))
+  _ = sitting.press(each(budget_keys(4, 12_000), "") + each("pf", "fpu"))
   expect sitting.state.playback is :stopped
+}
+
+// Presses f, and expects just this on the last line, and no change to the order or to what u does.
+fn expect_refusal(edit sitting: Sitting, reason: Str) {
+  before = copy sitting.state
+  expect last_line(sitting.press("f")) == reason
+  expect sitting.state.plan() == before.plan() and sitting.state.history == before.history
+}
+
+fn last_line(screen: Str) -> Text { (screen.lines().last() else panic("it's blank")).trim() }
+
+test "a press that meets the last budget stops there, and the next clears the pairs" {
+  var sitting = Sitting(size: (80, 20))
+  expect sitting.press(budget_keys(8, 30_000) + "ff").contains("all budgets met")
+  expect response_times(sitting)[7] == 15_370 and backward.pairs(sitting.state.order).size == 2
+
+  expect last_line(sitting.press("f")) == "Cleared 2 backward pairs. Press u to take that back."
+  expect sitting.state.order.routines(:medium) == [
+    :pedal_filter,
+    :torque_demand,
+    :throttle_drive,
+    :air_model,
+    :heat_model,
+    :fuel_dose,
+    :injector_drive,
+    :fan_control,
+  ]
+  expect response_times(sitting) == [1_410, 16_720, 1_295, 11_280, 16_030, 118_870, 15_115, 16_245]
+  expect sitting.press("").contains("Coolant → Fan at its slowest")
+
+  _ = sitting.press("uuu")
+  expect sitting.state.plan()
+    == Plan { order: Order.initial(), budgets: samples.budgets_of([(8, 30_000)]) }
+}
+
+test "f leaves the pairs if clearing them would break a budget, even by a microsecond" {
+  var sitting = Sitting(size: (80, 20))
+  _ = sitting.press(budget_keys(8, 30_000) + "ff" + budget_keys(8, each(15_370, 16_244)))
+  expect_refusal(
+    edit sitting,
+    "Nothing moved: clearing the backward pairs would break route 8's budget.",
+  )
+
+  _ = sitting.press(budget_keys(2, 12_480))
+  expect_refusal(
+    edit sitting,
+    "Nothing moved: clearing the backward pairs would break route 2's budget.",
+  )
+
+  screen = sitting.press(budget_keys(2, 16_720) + budget_keys(8, 16_245) + "f")
+  expect screen.contains("Cleared 2 backward pairs.") and screen.contains("all budgets met")
+}
+
+test "f leaves the pairs while a budget is missed" {
+  var sitting = Sitting(size: (80, 20))
+  _ = sitting.press(budget_keys(1, 1_250) + budget_keys(3, 1_295))
+  expect_refusal(
+    edit sitting,
+    "Nothing moved: no order within two moves qualifies. One further away might.",
+  )
+  expect sitting.press("").contains("Backward pair 1 of 1")
+}
+
+test "f leaves the pairs while a lane is overloaded" {
+  var sitting = Sitting(size: (80, 20))
+  _ = sitting.press(down + down + " " + left)
+  expect sitting.state.order.routines(:fast).has(:air_model)
+  expect_refusal(edit sitting, "Nothing moved: a lane is overloaded.")
+  expect backward.pairs(sitting.state.order)
+    .has(backward.Pair { writer: :torque_demand, reader: :throttle_drive })
+}
+
+test "f leaves a wait between lanes alone" {
+  var sitting = Sitting(size: (80, 20))
+  _ = sitting.press(" " + left + down.repeat(3))
+  expect sitting.state.order.routines(:fast).last() == :throttle_drive
+  expect_refusal(edit sitting, nothing_to_do)
+  expect response_times(sitting)[3] == 13_000
+}
+
+test "f tells the truth about any order's pairs, keeps its met budgets, and is undone by one u" (
+  moves: List<samples.Move>,
+  is_tight: [Bool; 8],
+  selected: Routine,
+  traced: RouteIndex,
+) {
+  order = samples.workable_order_after(moves)
+  tight = samples.budgets_aimed_at(order, arrays.map(is_tight, is_set => if is_set {
+    samples.Aim.just_met
+  } else {
+    :no_budget
+  }))
+
+  for limits in [budgets.no_budgets, tight] {
+    var sitting = Sitting(order, (80, 20))
+    (sitting.state.budgets, sitting.state.selected, sitting.state.route_index) =
+      (limits, selected, traced)
+    said = last_line(sitting.press("f"))
+    count = backward.pairs(order).size
+    expect budgets.missed_count(sitting.state.order, limits) == 0
+    expect (said == nothing_to_do) == (count == 0)
+    if said.starts_with("Cleared {count} backward pair") {
+      expect said.ends_with("Press u to take that back.")
+      expect backward.pairs(sitting.state.order).is_empty()
+      for routine in Routine.all {
+        expect sitting.state.order.place(routine).lane == order.place(routine).lane
+      }
+    } else {
+      expect count == 0 or (limits != budgets.no_budgets and said.ends_with("'s budget."))
+      expect sitting.state.order == order and sitting.state.history.is_empty()
+    }
+
+    expect sitting.state.selected == selected and sitting.state.route_index == traced
+    _ = sitting.press("u")
+    expect sitting.state.plan() == Plan { order, budgets: limits }
+    expect sitting.state.selected == selected and sitting.state.route_index == traced
+  }
 }
