@@ -6,8 +6,11 @@ import server/scenarios {
   write_file,
 }
 import ./main
+import ./controller { Lane, routes }
 import ./order { Order, Place }
+import ./response
 import ./samples { budgets_of, file_of }
+import ./sitting
 
 const down = "\x1b[B"
 const mend_the_pair = " " + down + " "
@@ -529,4 +532,62 @@ test "Ctrl-C drops the moves since the last save" with scenarios {
     expect program.wait_for_exit(5s) == 130
     expect read_file("lanes.json") == file_of(mended_order())
   })
+}
+
+test "f clears the built-in pair without writing, and after one u there's nothing to save"
+    with scenarios {
+  scenarios.run(main.main, autostart: false, () => {
+    program = start()
+    press(program, "f", "Cleared 1 backward pair. Press u to take that back.")
+    expect title(program).contains("· changed") and read_file("lanes.json") is none
+    expect_lanes(program, mended_order())
+    expect screen(program).contains("1,365   -9,080")
+    press(program, "v", "11,365   -9,080")
+
+    press(program, "f", "no budget is missed, and there's no backward pair.")
+    expect_lanes(program, mended_order())
+    press(program, "u", "Backward pair 1 of 1")
+    expect_lanes(program, Order.initial())
+    quit(program)
+    expect read_file("lanes.json") is none
+  })
+}
+
+test "f clears the pairs in all three lanes of a file, and one u brings them all back"
+    with scenarios {
+  scenarios.run(main.main, autostart: false, () => {
+    tangled = Order.from_lanes([
+      [:injector_drive, :spark_timing, :knock_detect, :crank_decode],
+      [:fuel_dose, :air_model, :torque_demand, :throttle_drive, :pedal_filter],
+      [:fan_control, :heat_model, :lambda_control],
+    ])
+    cleared = Order.from_lanes([
+      [:injector_drive, :knock_detect, :crank_decode, :spark_timing],
+      [:air_model, :fuel_dose, :pedal_filter, :torque_demand, :throttle_drive],
+      [:heat_model, :fan_control, :lambda_control],
+    ])
+    expect routes.filter_map(route => response.time(cleared, route))
+      == [1_250, 11_840, 1_410, 11_860, 11_590, 108_325, 108_350, 110_025]
+
+    write_file("lanes.json", file_of(tangled))
+    program = start()
+    press(program, "f", "Cleared 5 backward pairs.")
+    press(program, "q", "Save the new order before quitting?")
+    _ = press_and_wait(program, "\x1b")
+    expect read_file("lanes.json") == file_of(tangled)
+
+    press(program, "s", "· saved")
+    expect read_file("lanes.json") == file_of(cleared)
+    expect file_of(cleared).count(`"backward_pairs": []`) == 3
+
+    press(program, "u", "· changed")
+    expect_lanes(program, tangled)
+  })
+}
+
+fn expect_lanes(program: HostProcess, order: Order) {
+  for lane in Lane.all {
+    rows = sitting.panel(screen(program), "{lane.title} · load")[1..]
+    for position, routine in order.routines(lane) { expect rows[position].contains(routine.title) }
+  }
 }

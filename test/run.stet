@@ -84,4 +84,14 @@ fn main() {
     ("8 budgets missed", "f"),
     ("no order within two moves qualifies", "q"),
   ])
+
+  // Clear the backward pairs with f, once it has met a budget.
+  converse("{program} orders/cleared.json", [
+    ("b budget", "8b30000\rfff"),
+    ("Cleared 2 backward pairs.", "qs"),
+  ])
+  converse("{program} orders/cleared.json", [
+    ("No backward pairs.", "f"),
+    ("there's no backward pair", "q"),
+  ])
 }
