@@ -1,11 +1,13 @@
 // The state of the interface, and what the engineer can do to it. It knows nothing of the screen.
-import ./budgets { Budget, Budgets }
+import ./backward { Pair }
+import ./budgets { Budget, Budgets, is_within }
 import ./clearing
 import ./controller { Lane, Route, Routine, routes }
 import ./document { Difference }
 import ./order { Order, Place }
 import ./plan { Plan }
 import ./playback { Playhead }
+import ./schedule
 import ./search
 import ./tracing { Journey }
 
@@ -205,6 +207,26 @@ pub fn App.find_better_order(edit self) {
     else => old @order
   }
 
+  claim @history
+    == if @order == old @order { old @history } else { old @history + [:reorder(old @order)] }
+  claim @selected == old @selected and @route_index == old @route_index
+  claim if @finding.starts_with("Cleared") {
+    (every pair: Pair { not backward.is_backward(@order, pair) }) and every routine: Routine {
+      @order.place(routine).lane == (old @order).place(routine).lane
+    }
+  }
+
+  // Whichever job it does, no lane becomes overloaded and no budget that was met is broken.
+  claim every lane: Lane {
+    if schedule.is_overloaded(@order, lane) { schedule.is_overloaded(old @order, lane) }
+  }
+
+  claim every index, route in routes {
+    if @budgets[index] is some(budget) and is_within(old @order, route, budget) {
+      is_within(@order, route, budget)
+    }
+  }
+
   @finding = match search.find_better(@order, @budgets) {
     :found(better, moves) => {
       @reorder(better)
@@ -255,6 +277,10 @@ pub fn App.enter_budget(edit self) {
 fn parse_budget(digits: Str) -> Budget? { Budget.of(try digits.parse_digits(10)) }
 
 pub fn App.undo(edit self) {
+  claim if (old @history).last() is some(:reorder(before)) {
+    @order == before and @budgets == old @budgets and @history + [:reorder(before)] == old @history
+  }
+
   change = @history.pop() else return
   match change {
     :move(order, moved) => {

@@ -1,13 +1,38 @@
 // Clears all the backward pairs at once, by reordering each lane's own routines.
-import ./backward
-import ./budgets { Budgets, verdict }
-import ./controller { Routine, routes }
+import ./backward { Pair }
+import ./budgets { Budgets, is_within, verdict }
+import ./controller { Lane, Routine, routes }
 import ./order { Order }
+import ./schedule
 
 pub type Outcome = cleared(Order, pair_count: Size) | no_pairs | breaks_budget(route_index: Size)
 
 // Mending one route can delay another, so this refuses if a budget that's met would be missed.
 pub fn clear_pairs(order: Order, budgets: Budgets) -> Outcome {
+  claim (result is :no_pairs) == backward.pairs(order).is_empty()
+  claim if result is :cleared(cleared, count) {
+    cleared == without_pairs(order) and count == backward.pairs(order).size
+  }
+
+  // It refuses only for a budget that would really break, and never breaks one.
+  claim if result is :breaks_budget(index) {
+    index < routes.size
+      and budgets[index] is some(budget)
+      and is_within(order, routes[index], budget)
+      and not is_within(without_pairs(order), routes[index], budget)
+  }
+
+  claim if result is :cleared(cleared, _) {
+    every index, route in routes {
+      if budgets[index] is some(budget) and is_within(order, route, budget) {
+        is_within(cleared, route, budget)
+      }
+    }
+  }
+
+  claim never panics
+  claim terminates
+
   pairs = backward.pairs(order)
   if pairs.is_empty() { return :no_pairs }
 
@@ -23,6 +48,17 @@ pub fn clear_pairs(order: Order, budgets: Budgets) -> Outcome {
 }
 
 fn without_pairs(order: Order) -> Order {
+  claim every pair: Pair { not backward.is_backward(result, pair) }
+  claim every lane: Lane { is_permutation(result.routines(lane), order.routines(lane)) }
+  claim every lane: Lane {
+    if is_forward(order.routines(lane)) { result.routines(lane) == order.routines(lane) }
+  }
+
+  claim every lane: Lane { schedule.work(result, lane) == schedule.work(order, lane) }
+
+  claim never panics
+  claim terminates
+
   Order.from_lanes([
     refilled(order.routines(:fast)),
     refilled(order.routines(:medium)),
@@ -34,9 +70,24 @@ fn without_pairs(order: Order) -> Order {
 
 // Each place goes to the earliest routine that reads nothing from one that's still waiting.
 fn refilled(routines: [Routine]) -> List<Routine> {
+  claim is_permutation(result, routines)
+  claim is_forward(result)
+  claim if is_forward(routines) { result == routines }
+  claim never panics
+  claim terminates
+
   var waiting = copy routines, placed = List<Routine>()
   while not waiting.is_empty() {
-    // There's always one, because no value feeds back into itself.
+    invariant is_permutation(placed + waiting, routines)
+    invariant is_forward(placed)
+    invariant every reader in placed {
+      every writer in waiting { not writer.feeds(reader) }
+    }
+
+    invariant if is_forward(routines) { placed + waiting == routines }
+    decreases waiting.size
+
+    proof one_is_ready(waiting)
     next = waiting.find_where(routine => is_ready(routine, waiting)) else never
     placed.push(waiting.remove(next))
   }
@@ -46,4 +97,38 @@ fn refilled(routines: [Routine]) -> List<Routine> {
 
 fn is_ready(routine: Routine, waiting: [Routine]) -> Bool {
   not waiting.any(writer => writer.feeds(routine))
+}
+
+// No routine is ahead of one that it reads from.
+spec fn is_forward(routines: [Routine]) -> Bool {
+  every later in 0..routines.size {
+    every earlier in 0..later { not routines[later].feeds(routines[earlier]) }
+  }
+}
+
+// No value feeds back into itself, so the routine that's nearest to the sensors waits for nothing.
+proof fn one_is_ready(waiting: [Routine]) {
+  require 0 < waiting.size
+  claim any routine in waiting {
+    every writer in waiting { not writer.feeds(routine) }
+  }
+
+  prove every writer: Routine {
+    every reader: Routine {
+      if writer.feeds(reader) { depth(writer) < depth(reader) }
+    }
+  }
+
+  prove waiting.min_by(routine => depth(routine)) is some(nearest)
+    and every writer in waiting { not writer.feeds(nearest) }
+}
+
+// The most routines that a value passes through on its way from a sensor to this one.
+spec fn depth(routine: Routine) -> Int {
+  match routine {
+    :crank_decode | :knock_detect | :pedal_filter | :lambda_control | :heat_model => 0
+    :spark_timing | :torque_demand | :air_model | :fan_control => 1
+    :throttle_drive | :fuel_dose => 2
+    :injector_drive => 3
+  }
 }
