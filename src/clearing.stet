@@ -79,6 +79,8 @@ fn refilled(routines: [Routine]) -> List<Routine> {
   var waiting = copy routines, placed = List<Routine>()
   while not waiting.is_empty() {
     invariant is_permutation(placed + waiting, routines)
+
+    // What's been placed reads nothing from a later place, or from what's still waiting.
     invariant is_forward(placed)
     invariant every reader in placed {
       every writer in waiting { not writer.feeds(reader) }
