@@ -6,7 +6,7 @@ lanes interrupt slower ones. You move the routines, and see each lane's load, th
 each sensor to each output, and every *backward pair*: a routine that runs ahead of the one that it
 reads from, and so gets the value a whole cycle late. You can also give each route a budget for its
 *response time*, which is the longest that a change at the sensor can take to reach the output, and
-have the program look for an order that meets the budgets.
+have the program look for an order that meets the budgets, and then clear the backward pairs.
 
     stet build
     tmp/main               # opens lanes.json, or the built-in order if there's no such file
@@ -17,6 +17,7 @@ It needs a terminal of at least 80 by 20. With 36 rows, the delays and the timel
 **Try this.** Press `p` to watch a pedal reading take 10,445 µs to reach the throttle. Then press
 Space and Down to put Throttle drive after Torque demand, and it takes 1,365 µs. Press `v` for the
 response times, `8` and `b` to give Coolant → Fan a budget of 30000, and `f` twice to meet it.
+Another `f` clears any backward pairs that are left.
 
 | Key | What it does |
 |-|-|
@@ -26,7 +27,7 @@ response times, `8` and `b` to give Coolant → Fan a budget of 30000, and `f` t
 | `t` | Switch between the delays and the timeline |
 | `v` | Show or hide the response times and budgets, in place of the delays |
 | `b` | Set the traced route's budget, from 1 to 1,000,000 µs. Enter on nothing removes it |
-| `f` | Make the one or two moves that come closest to meeting the budgets |
+| `f` | Make the one or two moves that come closest to meeting the budgets. If none is missed, clear the backward pairs |
 | `p` | Play the reading along the timeline, or pause it |
 | `,` and `.` | Trace an earlier or a later write of the output |
 | `u` | Undo a move, a change to a budget, or all that one `f` did |
@@ -38,9 +39,18 @@ In a backward pair, ▼ marks the reader and ▲ the writer, and ◆ is a routin
 timeline, █ is a run that carries the reading, ░ is another run of that routine, and a line is a
 wait. The line is double if a backward pair causes it.
 
-Once there's a budget, the title says how many are missed. `f` won't overload a lane, break a budget
-that's met, or more than double the response time of a route that has none. It looks only two moves
-ahead, so there may be a better order that it doesn't find.
+Once there's a budget, the title says how many are missed. `f` never overloads a lane or breaks a
+budget that's met, and it does nothing while a lane is overloaded.
+
+While a budget is missed, `f` searches for a better order, and won't more than double the response time
+of a route that has no budget. It looks only two moves ahead, so there may be a better order that it
+doesn't find.
+
+When no budget is missed, as when there are none, `f` clears the backward pairs in all three lanes at
+once, and no routine changes lanes. Each lane is refilled from the top: the next place goes to the
+earliest routine that reads nothing from one that's still waiting for a place. That can make some
+routes slower. If it would break a budget, `f` moves nothing and names the route, so that you can raise
+that budget or mend the pairs by hand.
 
 The file is JSON. For each lane it has the routines in order, the load, whether it's overloaded, when
 it ends, its backward pairs, and the longest delay and the response time to each output that it
@@ -54,8 +64,8 @@ These hold for every order, with any budgets.
 
 - Every order gets an answer. Working out its loads, overloads, timings, delays, response times,
   breakdowns, backward pairs and the reading that the timeline follows never panics. Nor does judging a
-  budget, moving a routine, searching for a better order, making the text of a file, or reading an
-  order from any bytes at all.
+  budget, moving a routine, searching for a better order, clearing the backward pairs, making the text
+  of a file, or reading an order from any bytes at all.
 - Along a traced route, each routine uses the newest value that was written before it started.
 - No write of an output, in any turn, uses a reading older than the route's delay, and one write in
   the pattern uses a reading just that old. A route has no delay only if it passes through an
@@ -67,9 +77,14 @@ These hold for every order, with any budgets.
   otherwise to be missed by just the difference, or by an overload. The count of missed budgets is zero
   exactly when all are met. Any other count is only tested.
 - If any order within two moves qualifies, by the rules in NOTES.md, `f` takes one that does, with the
-  least excess, then the fewest moves, then the least sum of response times. Otherwise it leaves the
-  order alone, and the search gives the right reason. It never overloads a lane, breaks a met budget
-  or alters a budget.
+  least excess, then the fewest moves, then the least sum of response times. Otherwise the search
+  gives the right reason.
+- If no lane is overloaded and no budget is missed, `f` clears any backward pairs, unless the refilled
+  lanes would break a budget. When it says that it cleared them, none is left, every routine is in the
+  lane that it was in, and a lane that had none is as it was.
+- `f` changes the order in no other case. It never overloads a lane, breaks a met budget, alters a
+  budget, or changes the selection or the traced route. It adds one step for undo just when it changes
+  the order, and undoing that step brings back exactly the order from before.
 - A breakdown lists the route's routines with their lanes, and its waits and runs add up to the
   delay. No run is shorter than its routine's cost, and no wait lasts until the value is written over.
 - The reading that the timeline follows is carried by runs that its routines really make, and is as
@@ -111,6 +126,8 @@ Most of these use generated orders, with and without overloads, and a few extrem
   alone is underlined. The colors of the response times and budgets have a few examples, and the
   other panels' aren't tested.
 - Finding the routes from sensors to outputs.
+- That each place in a refilled lane goes to the earliest routine that can take it, and that `f` gives
+  the right number of pairs, on one line at 80 by 20.
 - The keys. Selecting, moving, setting budgets, `f`, undoing, saving and quitting are compared with a
   plain model. Editing in the budget's field, and the words in which `f` answers, have examples.
 - That a file is refused if a budget is for an unknown route, out of range or given twice, and that one
