@@ -1,6 +1,5 @@
 // Presses keys on the real screen, and compares what they do with three plain lists and the
 // budgets.
-import arrays
 import ./backward
 import ./response
 import ./samples
@@ -301,11 +300,12 @@ test "f tells the truth about any order's pairs, keeps its met budgets, and is u
   traced: RouteIndex,
 ) {
   order = samples.workable_order_after(moves)
-  tight = samples.budgets_aimed_at(order, arrays.map(is_tight, is_set => if is_set {
-    samples.Aim.just_met
-  } else {
-    :no_budget
-  }))
+  var tight = budgets.no_budgets
+  for index, route in routes {
+    if is_tight[index] {
+      tight[index] = response.time(order, route).map(time => Budget(time))
+    }
+  }
 
   for limits in [budgets.no_budgets, tight] {
     var sitting = Sitting(order, (80, 20))
