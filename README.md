@@ -62,53 +62,70 @@ right. So it does for a file from before there were response times.
 
 These hold for every order, with any budgets.
 
-- Every order gets an answer. Working out its loads, overloads, timings, delays, response times,
-  breakdowns, backward pairs and the reading that the timeline follows never panics. Nor does judging a
-  budget, moving a routine, searching for a better order, clearing the backward pairs, making the text
-  of a file, or reading an order from any bytes at all.
-- Along a traced route, each routine uses the newest value that was written before it started.
-- No write of an output, in any turn, uses a reading older than the route's delay, and one write in
-  the pattern uses a reading just that old. A route has no delay only if it passes through an
-  overloaded lane.
-- No change at a sensor waits longer than the route's response time for a write that uses a later
-  reading, and some change waits just that long. A route has no response time only if it passes through
-  an overloaded lane.
+**The schedule**
+
+- Every routine is in exactly one place, even in an order that was read from an edited file, and
+  moving one keeps the order of the others.
+- A lane's load is its routines' costs over its period. It's overloaded exactly when it can't finish
+  before its next turn, counting interruptions.
+- A lane that isn't overloaded runs its routines one at a time, in order. Each starts and ends as early
+  as the order and the faster lanes allow, and the lane's end is as early as it can be.
+- The list of backward pairs has every one, and nothing else. In a lane that isn't overloaded, a pair's
+  reader gets the value from exactly one cycle before. Any other routine that reads from its own lane
+  gets the same cycle's value.
+
+**Delays, response times and budgets**
+
+- Along a route, each routine uses the newest value that was written before it started.
+- No write of an output ever uses a reading older than the route's delay, and some write uses one just
+  that old.
+- No change at a sensor takes longer than the route's response time to reach the output, and some
+  change takes just that long.
+- A route lacks a delay or a response time only if it passes through an overloaded lane.
 - A budget is judged to be met exactly when its route has a response time that's within it, and
   otherwise to be missed by just the difference, or by an overload. The count of missed budgets is zero
   exactly when all are met. Any other count is only tested.
-- If any order within two moves qualifies, by the rules in NOTES.md, `f` takes one that does, with the
-  least excess, then the fewest moves, then the least sum of response times. Otherwise the search
-  gives the right reason.
+- The breakdown beside the delays lists the route's routines with their lanes, and its waits and runs
+  add up to the delay. No run is shorter than its routine's cost, and no wait lasts until the value is
+  written over.
+- The timeline follows a reading through runs that its routines really make, and gives it the right age
+  for the write that you chose.
+
+**What `f` does**
+
+- While a budget is missed and no lane is overloaded, `f` finds a better order whenever there's one
+  within two moves. A better order misses the budgets by less in total, overloads no lane, breaks no met
+  budget, and doesn't more than double the response time of a route without a budget. `f` takes the one
+  that misses by least, then the one with the fewest moves, then the least sum of response times.
 - If no lane is overloaded and no budget is missed, `f` clears any backward pairs, unless the refilled
   lanes would break a budget. When it says that it cleared them, none is left, every routine is in the
   lane that it was in, and a lane that had none is as it was.
 - `f` changes the order in no other case. It never overloads a lane, breaks a met budget, alters a
-  budget, or changes the selection or the traced route. It adds one step for undo just when it changes
-  the order, and undoing that step brings back exactly the order from before.
-- A breakdown lists the route's routines with their lanes, and its waits and runs add up to the
-  delay. No run is shorter than its routine's cost, and no wait lasts until the value is written over.
-- The reading that the timeline follows is carried by runs that its routines really make, and is as
-  old as the chosen write's.
-- A lane's load is its routines' costs over its period. It's overloaded exactly when it can't finish
-  before its next turn, counting interruptions.
-- Each routine and each lane ends as early as the order and the faster lanes allow. A lane runs its
-  routines one at a time, in order, and each starts as early as it can.
-- The list of backward pairs has every one, and nothing else. In a lane that isn't overloaded, each of
-  them gets the value of exactly one cycle before, and every other reader in its writer's lane gets
-  the same cycle's.
-- Every routine is in exactly one place, even in an order that was read from an edited file, and
-  moving one keeps the order of the others.
+  budget, or changes the selection or the traced route.
+- `f` adds one step for undo just when it changes the order, and undoing that step brings back exactly
+  the order from before.
+
+**The file**
+
 - The text of a saved file gives each lane its own routines, load, overload mark, end and backward
   pairs, and the delays and response times of just the routes whose output it writes. It lists just the
   budgets that are set, in route order, and calls each met exactly when it is. It reads back as the same
   order and budgets.
-- The check for figures that are out of date passes every saved file, and passes a file only if it reads
-  as just what a save of its order and budgets would.
-- Files are only written by a save, and after a save the order and the budgets count as saved only if
-  it succeeded. The look at the file that `q` takes never saves.
+- The check for figures that are out of date passes every saved file. It passes any other only if that
+  says just what a save of its order and budgets would.
+- Only a save writes a file, and after a save your work counts as saved only if it succeeded. Checking
+  whether the file has changed, as `q` does, writes nothing.
 
-The proofs stop at the figures and at the file's text. They take the routes as given, and don't cover
-drawing, which could still panic, what the disk does, or which file a save may write over.
+**No crashes in the calculations**
+
+- None of these ever panics: working out the figures above, moving a routine to a given place, the
+  search, clearing the pairs, making a file's text, and reading an order from any bytes at all.
+
+**Where the proofs stop.** They take the routes as given. They don't cover the keys or the screen, so
+it's only tested that each key does its own job and no other (that only `s` and `R` save, for one), and
+that the screen and its messages match what was worked out. Handling a key or drawing could still panic.
+Nor do they cover getting the text to the disk and back, or leaving alone what something else wrote
+there.
 
 ## What's only tested
 
