@@ -89,3 +89,32 @@ test "a screen that's too small keeps the field for later, and q still works the
   expect not is_open(sitting.press("4"))
   expect sitting.press(escape).contains("> 12  µs")
 }
+
+const refusal = "Refused: enter whole µs from 1 to 1,000,000."
+
+// Whether the field shows just this, followed by the cursor.
+fn shows(screen: Str, text: Str) -> Bool { screen.contains("│ > {text}  µs") }
+
+test "what isn't a whole number is refused, stays in the field, and isn't a step for u" {
+  var sitting = Sitting(size: (80, 20))
+  _ = sitting.press(budget_keys(8, 30_000))
+  for typed in ["30000.0", "1.5", "30ms", "-5", "1e3", "1,5", "30,00", "12 000", "q", " "] {
+    refused = sitting.press("b{typed}\r")
+    expect sitting.state.budgets == budgets_of([(8, 30_000)])
+    expect shows(refused, typed) and refused.contains(refusal)
+    expect not is_open(sitting.press(escape)) and sitting.state.budgets == budgets_of([(8, 30_000)])
+  }
+
+  _ = sitting.press("u")
+  expect sitting.state.budgets == no_budgets
+}
+
+test "a unit is refused until it's erased, and commas are accepted" {
+  var sitting = Sitting(size: (80, 20))
+  expect sitting.press("v8b30000µs\r").contains(refusal)
+  expect sitting.press(backspace + backspace + "\r").contains("30,000  missed by 80,025")
+  expect sitting.press("b25,000\r").contains("25,000  missed by 85,025")
+  expect sitting.press("b1,000,000\r").contains("1,000,000  met")
+  expect sitting.press("b1,000,001\r").contains(refusal)
+  expect sitting.state.budgets == budgets_of([(8, 1_000_000)])
+}
