@@ -1,4 +1,6 @@
-import ./budgets { no_budgets }
+import ./budgets { Budget, no_budgets }
+import ./order { Order }
+import ./plan { Plan }
 import ./samples { budgets_of }
 import ./sitting { Sitting, budget_keys, down, panel, single_spaced }
 
@@ -117,4 +119,107 @@ test "a unit is refused until it's erased, and commas are accepted" {
   expect sitting.press("b1,000,000\r").contains("1,000,000  met")
   expect sitting.press("b1,000,001\r").contains(refusal)
   expect sitting.state.budgets == budgets_of([(8, 1_000_000)])
+}
+
+// The budget that a person would read in the text. It checks each group of digits, where the
+// program writes the number out again.
+fn budget_in(text: Str) -> Budget? {
+  [word] = text.split(' ').filter(part => not part.is_empty()) else return none
+  groups = word.split(',').list()
+  if groups.size > 1 {
+    if not (1 <= groups[0].size <= 3) or groups[0].starts_with("0") { return none }
+    if groups[1..].any(group => group.size != 3) { return none }
+  }
+
+  var number = 0
+  for byte in groups.join("").bytes {
+    if byte is not '0'..='9' or number > 1_000_000 { return none }
+    number = number * 10 + Int(byte - '0')
+  }
+
+  Budget.of(number)
+}
+
+const old_budget = 777
+
+fn with_open_field() -> Sitting {
+  var sitting = Sitting(size: (80, 20))
+  _ = sitting.press(budget_keys(8, old_budget) + "b")
+  sitting
+}
+
+// Presses Enter in the open field, once `text` has been put there.
+fn expect_enter_to_take(edit sitting: Sitting, text: Str) {
+  before = copy sitting.state
+  expect before.plan() == Plan { order: Order.initial(), budgets: budgets_of([(8, old_budget)]) }
+  if text.char_count() <= 16 { expect shows(sitting.press(""), text) }
+
+  screen = sitting.press("\r")
+  if text.is_empty() {
+    expect sitting.state.budgets == no_budgets and not is_open(screen)
+  } else if budget_in(text) is some(budget) {
+    expect sitting.state.budgets == budgets_of([(8, budget)]) and not is_open(screen)
+  } else {
+    expect sitting.state.plan() == before.plan() and sitting.state.history == before.history
+    expect screen.contains(refusal)
+    if text.char_count() <= 16 { expect shows(screen, text) }
+  }
+}
+
+type PrintableAscii = u8 where ' ' <= it <= '~'
+
+// Random characters seldom make a number, so these are the parts of one, and of near misses.
+table Part     | text: Str {
+  space        | " "
+  comma        | ","
+  zero         | "0"
+  five         | "5"
+  thousands    | ",000"
+  micro        | "µ"
+  arabic_three | "٣"
+  wide_five    | "５"
+  emoji        | "🙂"
+}
+
+type Piece = digits(Budget) | grouped(Budget) | part(Part) | ascii(PrintableAscii)
+
+table text_of(piece: Piece) -> Text {
+  :digits(number)  => "{number}"
+  :grouped(number) => number.with_commas()
+  :part(part)      => part.text
+  :ascii(byte)     => "{Char(byte)}"
+}
+
+type Edit = type_in(Piece) | erase
+type Edits = List<Edit> where it.size <= 6
+
+test "Enter sets just the number that any edits leave, or refuses and changes nothing" (
+  edits: Edits,
+) {
+  var sitting = with_open_field(), expected = List<Char>()
+  for step in edits {
+    match step {
+      :type_in(piece) => {
+        _ = sitting.press(text_of(piece))
+        expected.append(text_of(piece).char_list())
+      }
+      :erase => {
+        _ = sitting.press(backspace)
+        _ = expected.pop()
+      }
+    }
+  }
+
+  expect_enter_to_take(edit sitting, expected.map(char => "{char}").join(""))
+}
+
+test "no printable key is skipped, wherever it's typed in a number" {
+  number = each("2500", "2,500")
+  at = each(0..=number.size)
+  for key in u8(' ')..=u8('~') {
+    typed = "{number[..at]}{Char(key)}{number[at..]}"
+    var sitting = with_open_field()
+    _ = sitting.press(typed)
+    expect_enter_to_take(edit sitting, typed)
+  }
 }
