@@ -1,6 +1,6 @@
 // The state of the interface, and what the engineer can do to it. It knows nothing of the screen.
 import ./backward { Pair }
-import ./budgets { Budget, Budgets, is_within }
+import ./budgets { Budgets, is_within, parse_budget }
 import ./clearing
 import ./controller { Lane, Route, Routine, routes }
 import ./document { Difference }
@@ -27,7 +27,7 @@ pub type Change =
   | budget(before: Budgets)
 
 // What has been typed for the traced route's budget, and whether Enter has just refused it.
-pub data BudgetField { digits: Text = "", is_refused: Bool = false }
+pub data BudgetField { text: Text = "", is_refused: Bool = false }
 
 pub data App {
   order: Order,
@@ -261,9 +261,24 @@ fn App.reorder(edit self, take order: Order) {
 
 // Sets the budget that's in the field, or removes it if that's empty.
 pub fn App.enter_budget(edit self) {
+  claim if old @budget_field is some(typed) {
+    if typed.text.is_empty() or parse_budget(typed.text) is not none {
+      @budgets[@route_index] == parse_budget(typed.text) and @budget_field is none
+    } else {
+      @budgets == old @budgets
+        and @history == old @history
+        and @budget_field == BudgetField { ..typed, is_refused: true }
+    }
+  }
+
+  claim @order == old @order and @route_index == old @route_index
+  claim every index in 0..routes.size {
+    index == @route_index or @budgets[index] == (old @budgets)[index]
+  }
+
   edit field = @budget_field else return
-  budget = parse_budget(field.digits)
-  if budget is none and not field.digits.is_empty() {
+  budget = parse_budget(field.text)
+  if budget is none and not field.text.is_empty() {
     field.is_refused = true
     return
   }
@@ -273,8 +288,6 @@ pub fn App.enter_budget(edit self) {
   @history.push(:budget(@budgets))
   @budgets[@route_index] = budget
 }
-
-fn parse_budget(digits: Str) -> Budget? { Budget.of(try digits.parse_digits(10)) }
 
 pub fn App.undo(edit self) {
   claim if (old @history).last() is some(:reorder(before)) {

@@ -1,6 +1,7 @@
 // Presses keys on the real screen, and compares what they do with three plain lists and the
 // budgets.
 import ./backward
+import ./budgets { Budget }
 import ./response
 import ./samples
 import ./sitting { Sitting, budget_keys, down, left, right, up }

@@ -6,6 +6,7 @@ import ./sitting { Sitting, budget_keys, down, panel, single_spaced }
 
 const backspace = "\x7f"
 const escape = "\x1b"
+const refusal = "Refused: enter whole µs from 1 to 1,000,000."
 
 fn is_open(screen: Str) -> Bool { screen.contains("Budget for") }
 
@@ -41,7 +42,7 @@ test "a number out of range is refused, and can be mended" {
   var sitting = Sitting(size: (80, 20))
   digits = each("0", "000", "1000001", "18446744073709551617", "9".repeat(100))
   refused = sitting.press("b{digits}\r")
-  expect is_open(refused) and refused.contains("Refused: it has to be from 1 to 1,000,000 µs.")
+  expect is_open(refused) and refused.contains(refusal)
   expect sitting.state.budgets == no_budgets
 
   mended = sitting.press(backspace.repeat(digits.size + 1) + "1")
@@ -58,7 +59,7 @@ test "the end of a long number stays in sight, and leading zeros don't count" {
 
 test "Enter sets, Esc cancels, and Enter on nothing removes" {
   var sitting = Sitting()
-  _ = sitting.press("b12sq3{backspace}000\r")
+  _ = sitting.press("b12sq3{backspace.repeat(3)}000\r")
   expect sitting.state.route_index == 3 and sitting.state.budgets == budgets_of([(4, 12_000)])
   expect sitting.state.needs_saving() and not sitting.state.is_confirming_quit
 
@@ -67,13 +68,18 @@ test "Enter sets, Esc cancels, and Enter on nothing removes" {
   expect not is_open(sitting.press("b\r")) and sitting.state.budgets == no_budgets
 }
 
-test "other keys do nothing while the field is open" {
+test "no key does its usual job while the field is open" {
   var sitting = Sitting()
   sitting.state.note_difference(:changed(copy "hello".bytes))
   _ = sitting.press(" " + down + "b12")
   before = sitting.wait(1s)
-  for key in " bfpqRstuv,.-+x٣\t\x1a".char_list().map(key => "{key}") + [down, "\x1b[Z", "\x1b5"] {
+  for key in ["\t", "\x1a", down, "\x1b[Z", "\x1b5"] {
     expect sitting.press(key) == before and not sitting.session.has_quit()
+  }
+
+  for key in " bfpqRstuv,.-+x٣".chars {
+    expect shows(sitting.press("{key}"), "12{key}")
+    expect sitting.press(backspace) == before and not sitting.session.has_quit()
   }
 
   // The routine is still held, since Esc was the field's.
@@ -91,8 +97,6 @@ test "a screen that's too small keeps the field for later, and q still works the
   expect not is_open(sitting.press("4"))
   expect sitting.press(escape).contains("> 12  µs")
 }
-
-const refusal = "Refused: enter whole µs from 1 to 1,000,000."
 
 // Whether the field shows just this, followed by the cursor.
 fn shows(screen: Str, text: Str) -> Bool { screen.contains("│ > {text}  µs") }
@@ -138,6 +142,21 @@ fn budget_in(text: Str) -> Budget? {
   }
 
   Budget.of(number)
+}
+
+test "spaces at either end don't count, and commas have to be where the screen puts them" {
+  var sitting = Sitting()
+  _ = sitting.press("b" + each("  25000", "25000 ", " 25,000  ") + "\r")
+  expect sitting.state.budgets == budgets_of([(4, 25_000)])
+
+  misplaced = each("0,500", "025,000", "1000,000", "1,00,000", ",500", "500,", "1,,000", ",")
+  expect sitting.press("b{misplaced}\r").contains(refusal)
+  expect sitting.state.budgets == budgets_of([(4, 25_000)])
+}
+
+test "the end of a long text stays in sight, even if its characters are wide" {
+  var sitting = Sitting(size: (80, 20))
+  expect sitting.press("b" + "５".repeat(100) + "x").contains("５x  µs")
 }
 
 const old_budget = 777

@@ -13,6 +13,38 @@ pub type Budgets = [Budget?; route_count]
 
 pub const no_budgets: Budgets = [none; route_count]
 
+// Takes digits alone, or grouped just as the screen writes them, with any spaces at either end.
+pub fn parse_budget(text: Str) -> Budget? {
+  claim every budget: Budget {
+    (result == budget)
+      == (text.trim_chars(" ").parse_digits(10) == some(budget)
+        or text.trim_chars(" ") == budget.with_commas())
+  }
+
+  number = text.trim_chars(" ")
+  proof replacing_drops_commas(number)
+  prove every budget: Budget {
+    if number == budget.with_commas() { number.replace(",", "").parse_digits(10) == some(budget) }
+  } by {
+    decimal_without_commas(budget)
+    number_reads_back(budget, 0)
+  }
+
+  budget = try Budget.of(try number.replace(",", "").parse_digits(10))
+  if number.has(',') and number != budget.with_commas() { return none }
+  budget
+}
+
+proof fn replacing_drops_commas(text: [u8]) {
+  claim text.replace(",", "") == text.filter(byte => byte != ',')
+  decreases text.size
+
+  if text.find_bytes(",") is some(at) {
+    replacing_drops_commas(text[at + 1..])
+    prove text == text[..at] + [','] + text[at + 1..]
+  }
+}
+
 // A route through an overloaded lane has no response time, and so misses its budget.
 pub type Verdict = met | missed_by(Int) | overloaded
 

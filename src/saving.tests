@@ -460,7 +460,7 @@ test "a budget is saved and reopened, and one that's edited by hand is honored" 
 test "keys in the budget's field write nothing, and q guards the new budget" with scenarios {
   scenarios.run(main.main, autostart: false, () => {
     program = start()
-    press(program, "b12sq3\x7f000\r", "1 budget missed")
+    press(program, "b12sq3\x7f\x7f\x7f000\r", "1 budget missed")
     expect read_file("lanes.json") is none
 
     press(program, "q", "The budgets have changed.")
