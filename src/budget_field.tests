@@ -2,7 +2,7 @@ import ./budgets { Budget, no_budgets }
 import ./order { Order }
 import ./plan { Plan }
 import ./samples { budgets_of }
-import ./sitting { Sitting, budget_keys, down, panel, single_spaced }
+import ./sitting { Sitting, budget_keys, down, panel, pasted, single_spaced }
 
 const backspace = "\x7f"
 const escape = "\x1b"
@@ -123,6 +123,32 @@ test "a unit is refused until it's erased, and commas are accepted" {
   expect sitting.press("b1,000,000\r").contains("1,000,000  met")
   expect sitting.press("b1,000,001\r").contains(refusal)
   expect sitting.state.budgets == budgets_of([(8, 1_000_000)])
+}
+
+test "a pasted budget waits for Enter, and then replaces the old one" {
+  var sitting = Sitting(size: (80, 20))
+  screen = sitting.press(budget_keys(8, 30_000) + "vb" + pasted("25000" + each("", "\n", "\r\n")))
+  expect is_open(screen) and sitting.state.budgets == budgets_of([(8, 30_000)])
+
+  entered = sitting.press("\r")
+  expect sitting.state.budgets == budgets_of([(8, 25_000)])
+  expect screen.contains("> 25000 ") and entered.contains("25,000  missed by 85,025")
+  expect sitting.press("u").contains("30,000  missed by 80,025")
+}
+
+test "a paste that isn't a number is refused" {
+  var sitting = Sitting(size: (80, 20))
+  text = each("25 ms", "25\n000", "\n")
+  expect sitting.press(budget_keys(8, 30_000) + "b" + pasted(text) + "\r").contains(refusal)
+  expect sitting.state.budgets == budgets_of([(8, 30_000)])
+}
+
+test "a paste does nothing while the field is closed, not even to a message" {
+  var sitting = Sitting(size: (80, 20))
+  screen = sitting.press(budget_keys(8, 30_000) + "f")
+  before = copy sitting.state
+  expect sitting.press(pasted("fsq")) == screen
+  expect sitting.state == before and not sitting.session.has_quit()
 }
 
 // The budget that a person would read in the text. It checks each group of digits, where the

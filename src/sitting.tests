@@ -15,6 +15,9 @@ pub const left = "\x1b[D"
 // The keys that give the route with that number a budget.
 pub fn budget_keys(number: Int, budget: Int) -> Text { "{number}b{budget}\r" }
 
+// What a terminal sends when that text is pasted.
+pub fn pasted(text: Str) -> Text { "\x1b[200~{text}\x1b[201~" }
+
 // The program as someone at a terminal meets it.
 pub data Sitting { state: App, session: ui.Session }
 
