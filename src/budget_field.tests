@@ -235,7 +235,23 @@ table text_of(piece: Piece) -> Text {
   :ascii(byte)     => "{Char(byte)}"
 }
 
-type Edit = type_in(Piece) | erase
+// What only a paste can bring, and how the field has to show it.
+table Control  | text: Str  | shown: Str {
+  tab          | "\t"       | " "
+  line_feed    | "\n"       | " "
+  enter        | "\r"       | " "
+  both_endings | "\r\n"     | " "
+  ctrl_c       | "\x03"     | "�"
+  null         | "\x00"     | "�"
+  delete       | "\x7f"     | "�"
+  escape       | "\x1b"     | "�"
+  clear_screen | "\x1b[2J"  | "�[2J"
+  eight_bit    | "\u{9b}"   | "�"
+  reversal     | "\u{202e}" | "�"
+  zero_width   | "\u{200b}" | "�"
+}
+
+type Edit = type_in(Piece) | paste(Piece?, Control?, Piece?) | erase
 type Edits = List<Edit> where it.size <= 6
 
 test "Enter sets just the number that any edits leave, or refuses and changes nothing" (
@@ -247,6 +263,11 @@ test "Enter sets just the number that any edits leave, or refuses and changes no
       :type_in(piece) => {
         _ = sitting.press(text_of(piece))
         expected.append(text_of(piece).char_list())
+      }
+      :paste(first, control, last) => {
+        (start, end) = (first.map(text_of) else "", last.map(text_of) else "")
+        _ = sitting.press(pasted("{start}{control?.text else ""}{end}"))
+        expected.append("{start}{control?.shown else ""}{end}".char_list())
       }
       :erase => {
         _ = sitting.press(backspace)
@@ -267,4 +288,39 @@ test "no printable key is skipped, wherever it's typed in a number" {
     _ = sitting.press(typed)
     expect_enter_to_take(edit sitting, typed)
   }
+}
+
+test "no control character is skipped or pressed, wherever it's pasted in a number" {
+  (control, at) = (each(Control.all), each(0, 2, 4))
+  (start, end) = ("2500"[..at], "2500"[at..])
+  var sitting = with_open_field()
+  _ = sitting.press(pasted("{start}{control.text}{end}"))
+  expect_enter_to_take(edit sitting, "{start}{control.shown}{end}")
+}
+
+type Cover = closed | too_small | under_the_question
+
+test "no paste does anything while the field is closed or out of sight" (
+  cover: Cover,
+  text: Text,
+  control: Control,
+) {
+  var sitting = with_open_field()
+  if cover is :closed {
+    _ = sitting.press(escape)
+    expect sitting.press("f").contains("Press u")
+  } else {
+    sitting.session.resize((60, 15))
+  }
+
+  if cover is :under_the_question {
+    expect sitting.press("q").contains("before quitting?")
+    sitting.session.resize((80, 20))
+  }
+
+  screen = sitting.press("")
+  before = copy sitting.state
+  sitting.session.send_event(:paste("5{control.text}dfsq{text}"))
+  expect sitting.press("") == screen and sitting.state == before
+  expect not sitting.session.has_quit()
 }
