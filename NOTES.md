@@ -31,8 +31,8 @@
 13. When `f` says that it cleared the backward pairs, none is left, and every routine is still in the
     lane that it was in.
 14. One `u` brings back exactly the order from before an `f` that moved anything.
-15. Enter sets exactly the number that was typed, or refuses and changes nothing. It removes a budget
-    only if the field is empty.
+15. Enter sets exactly the number that was typed or pasted, or refuses and changes nothing. It removes a
+    budget only if the field is empty.
 
 ## Other rules
 
@@ -58,12 +58,14 @@
 - On a narrow screen, the file's name is cut short to make room for the count of missed budgets.
 - A budget is a whole number of µs from 1 to 1,000,000. Its field shows every printable character
   that's typed, and Backspace erases one. Enter sets the budget, Enter on nothing removes it, and Esc
-  cancels. Any other key but Ctrl-C does nothing there, and nor does a paste.
+  cancels. Any other key but Ctrl-C does nothing there.
 - Enter ignores spaces at either end, and accepts only the digits 0 to 9, alone or grouped in threes as
   the screen writes them. So 0750 is 750, but 0,750 is refused. What's refused, including spaces alone,
   stays in the field, with a message that asks for whole µs in that range.
-- A character that can't be seen, such as a zero-width space, shows in the field as �, which Enter
-  refuses.
+- A paste goes into the open field as if typed, with a space for each tab or line break (LF, CR or
+  CR LF), and never presses a key. While the field is closed or out of sight, a paste does nothing.
+- Any other control character in a paste shows in the field as �, which Enter refuses. So does a
+  character that can't be seen, such as a zero-width space, whether it's typed or pasted.
 - On a screen that's too small, an open field waits out of sight, and `q` works as that screen says.
 - Changing a budget is one step for `u`, and so is all that one `f` moves. Undoing either leaves the
   selection and the traced route alone. Entering the budget that a route already has isn't a step.

@@ -9,12 +9,15 @@ import ./look { alarm, faint, micros, strong }
 // A longer text scrolls, to keep its end in sight.
 const columns_shown = 33
 
-// Takes every key but Ctrl-C. Returns whether it took this one.
+// Takes every paste, and every key but Ctrl-C. Returns whether it took this one.
 pub fn take_key(edit state: App, event: Event) -> Bool {
   edit field = state.budget_field else return false
   match event {
     :key(:char('c'), :ctrl) => return false
     :key(:char(key), :plain) => add(edit field, key)
+    :paste(text) => for char in text.replace("\r\n", "\n").chars {
+      add(edit field, if char is '\t' | '\r' | '\n' { ' ' } else { char })
+    }
     :key(:backspace, :plain) => {
       _ = field.text.pop()
       field.is_refused = false

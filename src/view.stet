@@ -118,9 +118,11 @@ fn title_bar(state: App) {
 
 fn handle_keys(edit state: App, has_room_for_both: Bool, use_file: fn(edit App, Request) -> Bool) {
   ui.intercept_keys(event => {
-    // A refusal stays until it has been drawn, whatever was typed behind it.
-    if state.theirs() is none or state.is_offer_drawn { state.warning.clear() }
-    state.finding.clear()
+    if event is not :paste(_) {
+      // A refusal stays until it has been drawn, whatever was typed behind it.
+      if state.theirs() is none or state.is_offer_drawn { state.warning.clear() }
+      state.finding.clear()
+    }
 
     // The question at q can be asked over an open field, from a screen that's too small to show it.
     not state.is_confirming_quit and budget_field.take_key(edit state, event)

@@ -85,6 +85,15 @@ fn main() {
     ("no order within two moves qualifies", "q"),
   ])
 
+  // Paste a budget over another, behind a megabyte of spaces, on a real terminal.
+  paste = "\x1b[200~{" ".repeat(1 << 20)}25,000\r\x1b[201~"
+  converse("{program} orders/pasted.json", [
+    ("b budget", "8b30000\rvb" + paste),
+    ("25,000   µs", "\r"),
+    ("missed by 85,025", "qs"),
+  ])
+  expect_saved("orders/pasted.json", `"budget_us": 25000`)
+
   // Clear the backward pairs with f, once it has met a budget.
   converse("{program} orders/cleared.json", [
     ("b budget", "8b30000\rfff"),
