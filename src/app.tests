@@ -230,7 +230,9 @@ test "a press that meets the last budget stops there, and the next clears the pa
   expect sitting.press(budget_keys(8, 30_000) + "ff").contains("all budgets met")
   expect response_times(sitting)[7] == 15_370 and backward.pairs(sitting.state.order).size == 2
 
-  expect last_line(sitting.press("f")) == "Cleared 2 backward pairs. Press u to take that back."
+  // Routes 2 and 6 grow by just as much, but from longer times.
+  expect last_line(sitting.press("f"))
+    == "Cleared 2 backward pairs. Route 5 slowed 11,790→16,030 µs. u takes it back."
   expect sitting.state.order.routines(:medium) == [
     :pedal_filter,
     :torque_demand,
@@ -247,6 +249,35 @@ test "a press that meets the last budget stops there, and the next clears the pa
   _ = sitting.press("uuu")
   expect sitting.state.plan()
     == Plan { order: Order.initial(), budgets: samples.budgets_of([(8, 30_000)]) }
+}
+
+test "f names the route that clearing slows by the greatest factor" {
+  order = Order.from_lanes([
+    [:fuel_dose, :crank_decode],
+    [:fan_control, :throttle_drive, :heat_model],
+    [
+      :lambda_control,
+      :spark_timing,
+      :air_model,
+      :torque_demand,
+      :injector_drive,
+      :knock_detect,
+      :pedal_filter,
+    ],
+  ])
+  var sitting = Sitting(order, (80, 20))
+  expect response_times(sitting)[4] == 102_005
+  expect last_line(sitting.press("f"))
+    == "Cleared 3 backward pairs. Route 2 slowed 102,290→209,235 µs. u takes it back."
+  expect response_times(sitting)[4] == 208_630
+
+  _ = sitting.press("u")
+  expect sitting.state.order == order
+}
+
+test "f names no route if clearing slows none" {
+  var sitting = Sitting(size: (80, 20))
+  expect last_line(sitting.press("f")) == "Cleared 1 backward pair. Press u to take that back."
 }
 
 test "f leaves the pairs if clearing them would break a budget, even by a microsecond" {
