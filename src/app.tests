@@ -325,7 +325,24 @@ test "f leaves a wait between lanes alone" {
   expect response_times(sitting)[3] == 13_000
 }
 
-test "f tells the truth about any order's pairs, keeps its met budgets, and is undone by one u" (
+// The numbers of all the routes that share the greatest factor of growth, if any grew.
+fn most_slowed(before: [Int], after: [Int]) -> List<Int> {
+  numbers: List<Int> = [1, 2, 3, 4, 5, 6, 7, 8]
+  grown = numbers.filter(number => after[number - 1] > before[number - 1])
+  grown.filter(number => grown.all(other => {
+    after[number - 1] * before[other - 1] >= after[other - 1] * before[number - 1]
+  }))
+}
+
+// What f has to say when it has cleared that many pairs, given the response times.
+fn words_for_clearing(count: Int, before: [Int], after: [Int]) -> Text {
+  cleared = "Cleared {count} backward {if count == 1 { "pair" } else { "pairs" }}."
+  number = most_slowed(before, after).min() else return "{cleared} Press u to take that back."
+  times = "{before[number - 1].with_commas()}→{after[number - 1].with_commas()} µs"
+  "{cleared} Route {number} slowed {times}. u takes it back."
+}
+
+test "f tells the truth about any order's pairs and times, keeps met budgets, and is undone by u" (
   moves: List<samples.Move>,
   is_tight: [Bool; 8],
   selected: Routine,
@@ -343,12 +360,13 @@ test "f tells the truth about any order's pairs, keeps its met budgets, and is u
     var sitting = Sitting(order, (80, 20))
     (sitting.state.budgets, sitting.state.selected, sitting.state.route_index) =
       (limits, selected, traced)
+    times_before = response_times(sitting)
     said = last_line(sitting.press("f"))
     count = backward.pairs(order).size
     expect budgets.missed_count(sitting.state.order, limits) == 0
     expect (said == nothing_to_do) == (count == 0)
     if said.starts_with("Cleared {count} backward pair") {
-      expect said.ends_with("Press u to take that back.")
+      expect said == words_for_clearing(count, times_before, response_times(sitting))
       expect backward.pairs(sitting.state.order).is_empty()
       for routine in Routine.all {
         expect sitting.state.order.place(routine).lane == order.place(routine).lane
