@@ -2,10 +2,7 @@
 
 ## Open questions about the spec
 
-- Should `f` clear the backward pairs even if that breaks a budget that's met? Clearing them can make a
-  route slower: with 15,370 as route 8's budget, clearing the two pairs that `f` leaves would take it
-  to 16,245. The ticket that asked for clearing doesn't mention this, and rule 12 forbids it. So for
-  now `f` moves nothing there, in any lane, and names the first route whose budget would break.
+None.
 
 ## Rules that must always hold
 
@@ -33,6 +30,7 @@
 14. One `u` brings back exactly the order from before an `f` that moved anything.
 15. Enter sets exactly the number that was typed or pasted, or refuses and changes nothing. It removes a
     budget only if the field is empty.
+16. When clearing slows any route, `f` names the one slowed by the greatest factor, with its true times.
 
 ## Other rules
 
@@ -80,6 +78,10 @@
 - To clear them, each lane is refilled from the top. The next place goes to the earliest routine, in
   the lane's present order, that reads nothing from a routine still waiting for a place in that lane.
   There's no limit on how much slower that makes a route without a budget.
+- If clearing makes any response time grow, `f` gives the number of the route whose time grew by the
+  greatest factor, and its times before and after that press. Factors are compared exactly, and a tie
+  goes to the lowest number.
+- If clearing would break a met budget, `f` moves nothing, in any lane, and names the first such route.
 - `f` leaves the selection and the traced route alone.
 - If `f` changes nothing, it adds no step for `u`, and gives the reason: a lane is overloaded, or else
   no order within two moves qualifies, no budget is missed and there's no backward pair, or clearing

@@ -1,7 +1,7 @@
 // The state of the interface, and what the engineer can do to it. It knows nothing of the screen.
 import ./backward { Pair }
 import ./budgets { Budgets, is_within, parse_budget }
-import ./clearing
+import ./clearing { Slowdown }
 import ./controller { Lane, Route, Routine, routes }
 import ./document { Difference }
 import ./order { Order, Place }
@@ -216,6 +216,13 @@ pub fn App.find_better_order(edit self) {
     }
   }
 
+  claim if search.find_better(old @order, @budgets) is :nothing_missed and @order != old @order {
+    @finding == describe_clearing(
+      backward.pairs(old @order).size,
+      clearing.greatest_slowdown(old @order, @order),
+    )
+  }
+
   // Whichever job it does, no lane becomes overloaded and no budget that was met is broken.
   claim every lane: Lane {
     if schedule.is_overloaded(@order, lane) { schedule.is_overloaded(old @order, lane) }
@@ -243,13 +250,22 @@ pub fn App.find_better_order(edit self) {
 fn App.clear_backward_pairs(edit self) -> Text {
   match clearing.clear_pairs(@order, @budgets) {
     :cleared(order, count) => {
+      slowdown = clearing.greatest_slowdown(@order, order)
       @reorder(order)
-      "Cleared {count.with_noun("backward pair", "backward pairs")}. Press u to take that back."
+      describe_clearing(count, slowdown)
     }
     :no_pairs => "Nothing moved: no budget is missed, and there's no backward pair."
     :breaks_budget(index) =>
       "Nothing moved: clearing the backward pairs would break route {index + 1}'s budget."
   }
+}
+
+// This is terse so that it fits in 80 columns, even with ten pairs and times of six digits.
+fn describe_clearing(pair_count: Size, slowdown: Slowdown?) -> Text {
+  cleared = "Cleared {pair_count.with_noun("backward pair", "backward pairs")}."
+  slowed = slowdown else return "{cleared} Press u to take that back."
+  times = "{slowed.before.with_commas()}→{slowed.after.with_commas()} µs"
+  "{cleared} Route {slowed.route_index + 1} slowed {times}. u takes it back."
 }
 
 // This is one step for undo, however many routines it moves.

@@ -275,6 +275,24 @@ test "f names the route that clearing slows by the greatest factor" {
   expect sitting.state.order == order
 }
 
+test "of two routes that clearing slows by just the same factor, f names the first" {
+  order = samples.order_with(
+    [:spark_timing, :injector_drive, :crank_decode],
+    [:torque_demand, :air_model, :fuel_dose, :lambda_control],
+  )
+  var sitting = Sitting(order, (80, 20))
+  expect response_times(sitting)[4] == 11_460
+  expect last_line(sitting.press("f")).contains("Route 2 slowed 12,000→15,000 µs.")
+  expect response_times(sitting)[4] == 14_325
+}
+
+test "the longest thing that f could say fits on one line" {
+  var sitting = Sitting(size: (80, 20))
+  sitting.state.finding =
+    describe_clearing(10, Slowdown { route_index: 7, before: 999_998, after: 999_999 })
+  expect last_line(sitting.press("")) == sitting.state.finding
+}
+
 test "f names no route if clearing slows none" {
   var sitting = Sitting(size: (80, 20))
   expect last_line(sitting.press("f")) == "Cleared 1 backward pair. Press u to take that back."

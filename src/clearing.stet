@@ -3,6 +3,7 @@ import ./backward { Pair }
 import ./budgets { Budgets, is_within, verdict }
 import ./controller { Lane, Routine, routes }
 import ./order { Order }
+import ./response
 import ./schedule
 
 pub type Outcome = cleared(Order, pair_count: Size) | no_pairs | breaks_budget(route_index: Size)
@@ -45,6 +46,50 @@ pub fn clear_pairs(order: Order, budgets: Budgets) -> Outcome {
   }
 
   :cleared(cleared, pairs.size)
+}
+
+// A route whose response time grew, with its times before and after.
+pub data Slowdown { route_index: Size, before: Int, after: Int }
+
+// The route whose response time grew by the greatest factor, or the first of those that tie.
+pub fn greatest_slowdown(before: Order, after: Order) -> Slowdown? {
+  claim is_greatest_slowdown(result, before, after, routes.size)
+  claim never panics
+  claim terminates
+
+  var greatest: Slowdown? = none
+  for route_index, route in routes {
+    invariant is_greatest_slowdown(greatest, before, after, route_index)
+
+    was = response.time(before, route) else continue
+    now = response.time(after, route) else continue
+
+    // Multiplying across compares the factors exactly.
+    if now > was and (greatest is not some(other) or now * other.before > other.after * was) {
+      greatest = Slowdown { route_index, before: was, after: now }
+    }
+  }
+
+  greatest
+}
+
+// Whether that's the right one to name among the first `count` routes, with its true times.
+spec fn is_greatest_slowdown(named: Slowdown?, before: Order, after: Order, count: Int) -> Bool {
+  (if named is some(slowdown) {
+    slowdown.route_index < min(count, routes.size)
+      and response.time(before, routes[slowdown.route_index]) == slowdown.before
+      and response.time(after, routes[slowdown.route_index]) == slowdown.after
+      and slowdown.before < slowdown.after
+  })
+    and every index in 0..min(count, routes.size) {
+      if response.time(before, routes[index]) is some(was)
+          and response.time(after, routes[index]) is some(now)
+          and was < now {
+        named is some(slowdown)
+          and now * slowdown.before <= slowdown.after * was
+          and (index >= slowdown.route_index or now * slowdown.before < slowdown.after * was)
+      }
+    }
 }
 
 fn without_pairs(order: Order) -> Order {
