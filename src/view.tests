@@ -3,7 +3,7 @@ import ./order { Order }
 import ./plan { Plan }
 import ./samples { Move, order_after, order_with, orders_after, workable_order_after }
 import ./schedule
-import ./sitting { Sitting, down, left, right, up }
+import ./sitting { Sitting, budget_keys, down, left, right, up }
 import ./tracing
 
 test "each lane shows its load and when it ends" {
@@ -54,6 +54,28 @@ test "u takes back one move at a time, and a move that went nowhere doesn't coun
   expect sitting.state.order == Order.initial()
   _ = sitting.press("u")
   expect sitting.state.order == Order.initial()
+}
+
+test "undoing another routine's move drops the one that's held" {
+  var sitting = Sitting()
+  expect sitting.press(" " + down + " " + right + " ").contains("» Fan control")
+  undone = sitting.press("u")
+  expect sitting.state.order == Order.initial() and sitting.state.selected == :throttle_drive
+
+  _ = sitting.press(left)
+  expect sitting.state.order == Order.initial() and sitting.state.selected == :knock_detect
+  expect not undone.contains("»")
+  _ = sitting.press("q")
+  expect sitting.session.has_quit()
+}
+
+test "undoing the held routine's own move, a budget or an f leaves it held" {
+  var sitting = Sitting()
+  expect sitting.press(" " + down + down + "u").contains("» Throttle drive")
+  expect sitting.state.order.routines(:medium)[2] == :throttle_drive
+  _ = sitting.press(up)
+  expect sitting.state.order == Order.initial()
+  expect sitting.press(each(budget_keys(8, 30_000), "f") + "u").contains("»▼Throttle drive")
 }
 
 test "a long lane scrolls to the selection" {
