@@ -310,6 +310,11 @@ pub fn App.undo(edit self) {
     @order == before and @budgets == old @budgets and @history + [:reorder(before)] == old @history
   }
 
+  // It never passes the grab to another routine, and drops it for no other reason.
+  claim @is_holding == (old @is_holding and @selected == old @selected)
+  claim @selected
+    == if (old @history).last() is some(:move(_, moved)) { moved } else { old @selected }
+
   change = @history.pop() else return
   match change {
     :move(order, moved) => {

@@ -73,6 +73,7 @@ fn Model.take_press(edit self, press: Press) {
     :space => @is_holding = not @is_holding
     :escape => @is_holding = false
     :undo => if @past.pop() is some((lanes, budgets, moved)) {
+      if moved is some(routine) and routine != @selected { @is_holding = false }
       (@lanes, @budgets, @selected) = (lanes, budgets, moved else @selected)
     }
     :find => {
@@ -150,6 +151,42 @@ test "any keys select, move, budget, find, undo, save and quit as they do in a p
 
   _ = sitting.press("q")
   expect sitting.session.has_quit() == model.is_saved()
+}
+
+fn without(routine: Routine, order: Order) -> List<List<Routine>> {
+  lanes_of(order).map(routines => routines.filter(other => other != routine))
+}
+
+// Single keys seldom move one routine, grab another and undo, so most of these are several.
+type Gesture = press(Press) | grab_and_move(Direction) | grab_neighbor(Direction) | undo
+type Gestures = List<Gesture> where it.size <= 16
+
+table presses_for(gesture: Gesture) -> List<Press> {
+  :press(:quit_and_go_back) => []
+  :press(press)             => [press]
+  :grab_and_move(direction) => [:escape, :space, :arrow(direction)]
+  :grab_neighbor(direction) => [:escape, :arrow(direction), :space]
+  :undo                     => [:undo]
+}
+
+// This uses no model. It only remembers what was selected when Space grabbed it.
+test "after any keys, only a routine that was grabbed is held, or moved by the arrows" (
+  gestures: Gestures,
+) {
+  set_time_limit(120s)
+  var sitting = Sitting(), grabbed: Routine? = none
+  for press in gestures.flat_map(presses_for) {
+    before = copy sitting.state
+    _ = sitting.press(key_for(press))
+    if press is :space and not before.is_holding { grabbed = before.selected }
+    if not sitting.state.is_holding { grabbed = none }
+
+    expect not sitting.state.is_holding or grabbed == sitting.state.selected
+    if press is :arrow(_) and sitting.state.order != before.order {
+      moved = grabbed else panic("nothing was grabbed")
+      expect without(moved, sitting.state.order) == without(moved, before.order)
+    }
+  }
 }
 
 fn response_times(sitting: Sitting) -> List<Int> {
