@@ -31,6 +31,7 @@ None.
 15. Enter sets exactly the number that was typed or pasted, or refuses and changes nothing. It removes a
     budget only if the field is empty.
 16. When clearing slows any route, `f` names the one slowed by the greatest factor, with its true times.
+17. The arrows move only a routine that the engineer grabbed.
 
 ## Other rules
 
@@ -65,6 +66,8 @@ None.
 - Any other control character in a paste shows in the field as �, which Enter refuses. So does a
   character that can't be seen, such as a zero-width space, whether it's typed or pasted.
 - On a screen that's too small, an open field waits out of sight, and `q` works as that screen says.
+- Undoing a move selects the routine that was moved. If a different one was held, nothing is held then.
+  Any other undo leaves the grab as it is.
 - Changing a budget is one step for `u`, and so is all that one `f` moves. Undoing either leaves the
   selection and the traced route alone. Entering the budget that a route already has isn't a step.
 - While a budget is missed, `f` searches. A move takes one routine to any place in any lane, and the

@@ -318,6 +318,7 @@ pub fn App.undo(edit self) {
   change = @history.pop() else return
   match change {
     :move(order, moved) => {
+      if moved != @selected { @is_holding = false }
       (@order, @selected) = (order, moved)
       @rewind()
     }
