@@ -1,4 +1,5 @@
 // These tests run the real main on a simulated machine, with its own disk and terminals.
+import json
 import tasks
 import extra/tui
 import server/scenarios {
@@ -496,6 +497,36 @@ test "a file that was edited wrongly is refused with the reason" with scenarios 
       result = run_command("")
       expect result.exit_code == 1 and result.stderr.contains(reason)
       expect read_file("lanes.json") == edited
+    }
+  })
+}
+
+// Starts the program on that file, which has to be refused for an unknown field and left alone.
+fn expect_unknown_field(file: Str, name_and_place: Str) {
+  write_file("lanes.json", file)
+  result = run_command("")
+  expect result.stderr
+    == "lanes: lanes.json doesn't hold a saved order: the field {name_and_place} is unknown. "
+      + "It may be misspelled, or from a newer version.\n"
+  expect result.exit_code == 1 and read_file("lanes.json") == file
+}
+
+// Renames the first field of that name. The new name is given as it's written in JSON.
+fn renamed(file: Str, name: Str, written: Str) -> Text {
+  (before, some(after)) = file.cut_text(json.quote(name)) else panic("there's no such field")
+  before + written + after
+}
+
+fn file_with_a_budget() -> Text { file_of(Order.initial(), budgets_of([(8, 30_000)])) }
+
+test "a misspelled field is named, with where it is" with scenarios {
+  scenarios.run(main.main, autostart: false, () => {
+    for (name, typo, place) in [
+      ("budgets", `"budget"`, "at the top level"),
+      ("budget_us", `"budget_ms"`, "in budgets[0]"),
+      ("response_us", `"response"`, "in lanes[0].delays[0]"),
+    ] {
+      expect_unknown_field(renamed(file_with_a_budget(), name, typo), "{typo} {place}")
     }
   })
 }
