@@ -112,4 +112,7 @@ None.
 - A file that isn't a saved order, has an unknown field, lacks any other field or doesn't list each
   routine once is refused, with exit code 1. So is one with a figure of the wrong kind, such as
   10445.5, or with a budget that's for an unknown route, out of range or given twice.
+- The message for an unknown field gives its name and where it is, and says that it may be misspelled or
+  from a newer version. Control characters in the name are escaped, and a name of over 100 bytes is cut
+  short. If a file has several faults, just one is reported.
 - A file of over 1 MiB is neither opened nor replaced, and at `q` it counts as one that can't be read.

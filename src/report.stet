@@ -1,5 +1,6 @@
 // The file that's saved: the order, with each lane's load and delays, and the budgets.
 import json { Json }
+import system { unquoted_line }
 import ./backward
 import ./budgets { Budget, Budgets, no_budgets }
 import ./controller { Lane, Route, Routine, Value, routes }
@@ -193,12 +194,40 @@ WrongBudget is Shown {
   }
 }
 
+// `place` is the path of the object that has the field, and is empty for the outermost.
+pub data UnknownField { name: Text, place: Text }
+
+UnknownField is Shown {
+  fn text(self) -> LogLine {
+    name = quoted_line(@name)  // This escapes any control characters.
+    place = unquoted_line(if @place.is_empty() { "at the top level" } else { "in {@place}" })
+    "the field {name} {place} is unknown. It may be misspelled, or from a newer version."
+  }
+}
+
+// Returns none if the error is about something else. Only its reason tells the two apart.
+fn unknown_field(error: json.Error) -> UnknownField? {
+  if not error.reason.starts_with("isn't known") { return none }
+
+  // A name may have dots of its own, but the path for logs has a * where the name begins.
+  (parents, _) = error.logged_path().cut('*')
+  written = error.path.trim_prefix(parents)
+
+  // A long name has been cut short, perhaps in the middle of an escape.
+  name = json.unquote("\"{written}\"") else written
+  UnknownField { name, place: parents.trim_suffix(".") }
+}
+
 // The file may have been edited by hand, so only its order and budgets are used, and the figures
 // are worked out again. An unknown field is refused, because the next save would drop it.
 pub fn decode(bytes: [u8]) -> Plan {
   claim never panics
 
-  saved = json.decode_saved<Report>(bytes)
+  saved = json.decode_saved<Report>(bytes) catch e {
+    if unknown_field(e) is some(unknown) { fail unknown }
+    fail e
+  }
+
   lanes = saved.lanes
   if Lane.all.any(lane => lanes[Int(lane)].period_us != lane.period) { fail WrongLanes {} }
   Plan {

@@ -65,7 +65,11 @@ test "a file is refused unless it has the three lanes and each routine once" {
   expect decode(saved.replace(`"heat_model",`, "")) fails Misplaced { routine: :heat_model }
   expect decode(saved.replace(`"period_us": 1000,`, `"period_us": 500,`)) fails WrongLanes {}
   expect decode(saved.replace("fuel_dose", "turbo")) fails json.Error { .. }
-  expect decode(saved.replace(`"ends_us"`, `"note"`)) fails json.Error { .. }
+  expect decode(saved.replace(`"ends_us"`, `"note"`)) fails UnknownField {
+    name: "note",
+    place: "lanes[0]",
+  }
+
   expect decode("") fails json.Error { .. }
 }
 

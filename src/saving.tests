@@ -573,6 +573,7 @@ test "an odd name is shown safely, and isn't taken for part of the place" with s
       ("budget_µs", "budget_µs"),
       (`budget_\u00b5s`, "budget_µs"),
       (`\u001b[2J\n`, `\x1b[2J\x0a`),
+      (`a\tb`, `a\x09b`),
       ("a\u{9b}b", `a\xc2\x9bb`),
       ("x".repeat(100_000), "x".repeat(100) + "..."),
     ] {
