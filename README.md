@@ -26,7 +26,7 @@ Another `f` clears any backward pairs that are left.
 | Tab, Shift-Tab, `1` to `8` | Choose the route from a sensor to an output that's traced |
 | `t` | Switch between the delays and the timeline |
 | `v` | Show or hide the response times and budgets, in place of the delays |
-| `b` | Set the traced route's budget, from 1 to 1,000,000 µs. Enter on nothing removes it |
+| `b` | Set the traced route's budget, from 1 to 1,000,000 µs. Type or paste it, as 25000 or 25,000. Enter on nothing removes it |
 | `f` | Make the one or two moves that come closest to meeting the budgets. If none is missed, clear the backward pairs |
 | `p` | Play the reading along the timeline, or pause it |
 | `,` and `.` | Trace an earlier or a later write of the output |
@@ -49,14 +49,16 @@ doesn't find.
 When no budget is missed, as when there are none, `f` clears the backward pairs in all three lanes at
 once, and no routine changes lanes. Each lane is refilled from the top: the next place goes to the
 earliest routine that reads nothing from one that's still waiting for a place. That can make some
-routes slower. If it would break a budget, `f` moves nothing and names the route, so that you can raise
-that budget or mend the pairs by hand.
+routes slower, and `f` then names the one whose response time grew by the greatest factor, with its
+times before and after. If clearing would break a budget, `f` moves nothing and names the route, so that
+you can raise that budget or mend the pairs by hand.
 
 The file is JSON. For each lane it has the routines in order, the load, whether it's overloaded, when
 it ends, its backward pairs, and the longest delay and the response time to each output that it
 writes. Then come the budgets, each with whether it's met. You can edit the order and the budgets by
 hand, and if that makes a figure wrong, the title says "figures out of date" until `s` has put it
-right. So it does for a file from before there were response times.
+right. So it does for a file from before there were response times. A file with a misspelled field is
+refused, and the message says which field, and where.
 
 ## What's proved
 
@@ -91,6 +93,16 @@ These hold for every order, with any budgets.
 - The timeline follows a reading through runs that its routines really make, and gives it the right age
   for the write that you chose.
 
+**Setting a budget, and undoing**
+
+- Apart from spaces at either end, the field's text is accepted exactly when it's a number from 1 to
+  1,000,000, in digits alone or with commas as the screen writes them. The traced route then gets just
+  that budget. An empty field removes its budget, and any other text is refused, stays in the field, and
+  adds no step for undo. No other budget changes. That what you type or paste reaches the field is only
+  tested.
+- Undoing a move selects the routine that was moved, and any other undo leaves the selection alone. A
+  routine is held afterward exactly when it was held before and is still the one selected.
+
 **What `f` does**
 
 - While a budget is missed and no lane is overloaded, `f` finds a better order whenever there's one
@@ -100,6 +112,9 @@ These hold for every order, with any budgets.
 - If no lane is overloaded and no budget is missed, `f` clears any backward pairs, unless the refilled
   lanes would break a budget. When it says that it cleared them, none is left, every routine is in the
   lane that it was in, and a lane that had none is as it was.
+- When `f` clears the pairs, it picks a route to name exactly when some response time grew. That's the
+  one that grew by the greatest factor, or the lowest numbered of those that tie, with its true times
+  from before and after the press. Putting that into words is only tested.
 - `f` changes the order in no other case. It never overloads a lane, breaks a met budget, alters a
   budget, or changes the selection or the traced route.
 - `f` adds one step for undo just when it changes the order, and undoing that step brings back exactly
@@ -144,9 +159,14 @@ Most of these use generated orders, with and without overloads, and a few extrem
   other panels' aren't tested.
 - Finding the routes from sensors to outputs.
 - That each place in a refilled lane goes to the earliest routine that can take it, and that `f` gives
-  the right number of pairs, on one line at 80 by 20.
+  the right number of pairs, and the slowed route's number and times, on one line at 80 by 20.
 - The keys. Selecting, moving, setting budgets, `f`, undoing, saving and quitting are compared with a
-  plain model. Editing in the budget's field, and the words in which `f` answers, have examples.
+  plain model. The other words in which `f` answers have examples.
+- That after any keys, only a routine that you grabbed is held, or moved by the arrows.
+- That after any mix of typing, pasting and erasing, the budget's field shows what was put there, and
+  Enter sets just that number or refuses. A paste presses no key, and does nothing while the field is
+  closed or out of sight.
+- That an unknown field is named with its place, at any depth, and with no control characters.
 - That a file is refused if a budget is for an unknown route, out of range or given twice, and that one
   with a `response_us` or an `is_met` left out opens as out of date.
 - That a save succeeds when it should, and that the file's text gets to the disk and back, including a
