@@ -27,7 +27,6 @@ pub fn parse_budget(text: Str) -> Budget? {
     if number == budget.with_commas() { number.replace(",", "").parse_digits(10) == some(budget) }
   } by {
     decimal_without_commas(budget)
-    number_reads_back(budget, 0)
   }
 
   budget = try Budget.of(try number.replace(",", "").parse_digits(10))
