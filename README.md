@@ -3,8 +3,8 @@
 A full-screen terminal program that shows how old a sensor reading is by the time it affects an
 output. An invented engine controller runs twelve routines in lanes of 1, 10 and 100 ms, and faster
 lanes interrupt slower ones. You move the routines, and see each lane's load, the longest delay from
-each sensor to each output, and every *backward pair*: a routine that runs ahead of the one that it
-reads from, and so gets the value a whole cycle late. You can also give each route a budget for its
+each sensor to each output, and every *backward pair*: a routine that runs ahead of one in its own
+lane that it reads from, and so gets the value a whole cycle late. You can also give each route a budget for its
 *response time*, which is the longest that a change at the sensor can take to reach the output, and
 have the program look for an order that meets the budgets, and then clear the backward pairs.
 
@@ -59,6 +59,15 @@ writes. Then come the budgets, each with whether it's met. You can edit the orde
 hand, and if that makes a figure wrong, the title says "figures out of date" until `s` has put it
 right. So it does for a file from before there were response times. A file with a misspelled field is
 refused, and the message says which field, and where.
+
+## Limits
+
+- The routines are built in. Only their lanes and their order can change.
+- Ctrl-C, a signal or a closed terminal drops unsaved work without asking. Ctrl-C exits with 130.
+- `R` keeps no copy of what it replaces, and there's no saving under another name. To keep both
+  versions, copy the file from outside the program first.
+- A save keeps a symbolic link, but separates hard links, so the file's other names keep the old order.
+- The budget's field ignores a Backspace that sends Ctrl-H, and a typed byte that isn't UTF-8.
 
 ## What's proved
 
