@@ -298,6 +298,18 @@ test "q doesn't wait on a pipe that has taken the file's place" {
   expect desk.press("q").contains("The file can't be read: it's a pipe")
 }
 
+test "a save keeps a symbolic link, and separates hard links" {
+  run_as_written()
+  io.save("real.json", file_of(Order.initial()))
+  file_details.make_hard_link("real.json", "hard.json")
+  file_details.make_symlink("real.json", "lanes.json")
+  var desk = Desk()
+  _ = desk.press("fsq")
+  expect desk.session.has_quit() and file_details.link_target("lanes.json") == "real.json".bytes
+  expect io.read_text("real.json") == file_of(samples.mended_order())
+  expect io.read_text("hard.json") == file_of(Order.initial())
+}
+
 test "only s and R write, and only R, from a screen that offers it, replaces another's file" (
   has_file: Bool,
   steps: Steps,

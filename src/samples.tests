@@ -50,6 +50,13 @@ pub fn orders_after(moves: [Move]) -> List<Order> {
   [order_after(moves), order_sparing([:fast], moves), workable_order_after(moves)]
 }
 
+// The built-in order, with its backward pair mended.
+pub fn mended_order() -> Order {
+  var order = Order.initial()
+  order.move(:throttle_drive, Place { lane: :medium, position: 2 })
+  order
+}
+
 pub fn slow_and_backward_order() -> Order {
   var order = Order.initial()
   for routine in Routine.all { order.move(routine, Place { lane: :slow, position: 0 }) }

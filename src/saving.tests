@@ -8,9 +8,9 @@ import server/scenarios {
 }
 import ./main
 import ./controller { Lane, routes }
-import ./order { Order, Place }
+import ./order { Order }
 import ./response
-import ./samples { budgets_of, file_of }
+import ./samples { budgets_of, file_of, mended_order }
 import ./sitting
 
 const down = "\x1b[B"
@@ -44,12 +44,6 @@ fn start(arguments: Str = "") -> HostProcess {
 fn quit(program: HostProcess, keys: Str = "q") {
   program.type_text(keys)
   expect program.wait_for_exit(5s) == 0
-}
-
-fn mended_order() -> Order {
-  var order = Order.initial()
-  order.move(:throttle_drive, Place { lane: :medium, position: 2 })
-  order
 }
 
 fn built_in_file() -> Text { file_of(Order.initial()) }
@@ -183,6 +177,22 @@ test "R is refused, and warns afresh, if the file has changed since the warning"
 
     press(program, "R", "· saved")
     expect read_file("lanes.json") == built_in_file()
+  })
+}
+
+test "after a refusal, s and R save once the file is put back, and R if it's removed"
+    with scenarios {
+  scenarios.run(main.main, autostart: false, () => {
+    program = open_built_in_file()
+    write_file("lanes.json", "hello")
+    _ = press_and_wait(program, "fs")
+    expect title(program).contains("R replaces") and read_file("lanes.json") == "hello"
+
+    (key, is_put_back) = each(("s", true), ("R", true), ("R", false))
+    if is_put_back { write_file("lanes.json", built_in_file()) } else { remove_file("lanes.json") }
+    press(program, key, "· saved")
+    expect read_file("lanes.json") == file_of(mended_order())
+    quit(program)
   })
 }
 
@@ -355,6 +365,45 @@ test "spacing, the order of fields and trailing zeros don't put a file out of da
     expect title(program).contains("· saved")
     quit(program)
     expect read_file("lanes.json") == text
+  })
+}
+
+test "delays that are listed in another order are out of date, until s puts them back"
+    with scenarios {
+  scenarios.run(main.main, autostart: false, () => {
+    // The first two entries of the 1 ms lane's delays.
+    entries = built_in_file().cut_text(`"delays": [`).1 else panic("it has delays")
+    [first, second, ..] = entries.split_text("},").list() else panic("the lane has six")
+    swap = "{second}\},{first}"
+    write_file("lanes.json", built_in_file().replace("{first}\},{second}", swap))
+    program = start()
+    expect title(program).contains("· figures out of date")
+
+    press(program, "s", "· saved")
+    expect read_file("lanes.json") == built_in_file()
+  })
+}
+
+test "a file may leave out its null ends and delays, and its budgets, but not a load"
+    with scenarios {
+  scenarios.run(main.main, autostart: false, () => {
+    quit(start(), down + down + " " + sitting.left + "sq")
+    saved = read_file("lanes.json") else panic("it was saved")
+    expect saved.count(`"is_overloaded": true`) == 3
+
+    shortened = saved
+      .replace(`"ends_us": null,`, "")
+      .replace(`"longest_us": null,`, "")
+      .replace(",\n  \"budgets\": []", "")
+    for field in ["ends_us", "longest_us", "budgets"] { expect not shortened.contains(field) }
+    write_file("lanes.json", shortened)
+    program = start()
+    expect title(program).contains("· saved")
+    quit(program)
+
+    write_file("lanes.json", shortened.replace(`"load_percent": 100.000,`, ""))
+    result = run_command("")
+    expect result.exit_code == 1 and result.stderr.contains("lanes[0].load_percent")
   })
 }
 
@@ -619,6 +668,18 @@ test "a file that can't be read isn't taken for a missing one" with scenarios {
     write_file("orders/mine.json", file_of(Order.initial()))
     result = run_command("orders")
     expect result.exit_code == 1 and result.stderr.contains("folder")
+  })
+}
+
+test "--help and a second file name are answered with no terminal, and write nothing"
+    with scenarios {
+  scenarios.run(main.main, autostart: false, () => {
+    help = run_command("--help")
+    expect help.exit_code == 0 and help.stdout.starts_with("usage: lanes [FILE]")
+
+    refusal = run_command("one.json two.json")
+    expect refusal.exit_code == 2 and refusal.stderr.contains("too many arguments")
+    expect main_host().edit_disk(disk => disk.files.is_empty())
   })
 }
 

@@ -125,6 +125,16 @@ fn expect_playback(edit sitting: Sitting, order: Order, trail: Trail) {
   expect sitting.press("").contains(summary_of(trail))
 }
 
+test "the chosen write stays through a budget and its undo, and f goes back to the slowest" {
+  var sitting = Sitting()
+  for keys in ["5.", "b20000\r", "u"] {
+    expect sitting.press(keys).contains("Read at 1,860 µs, and 2,635 µs old at the output.")
+  }
+
+  expect sitting.press("f")
+    .contains("Read at 91,860 µs, and 11,635 µs old at the output, which is the longest.")
+}
+
 // The output is written at most 100 times in a pattern, so this can go all the way round.
 type Writes = Int where -101 <= it <= 101
 

@@ -39,6 +39,15 @@ test "a routine that's grabbed moves with the arrows until it's dropped" {
   expect sitting.state.selected == :lambda_control
 }
 
+test "Enter grabs and drops, as Space does" {
+  var sitting = Sitting()
+  screen = sitting.press("\r" + down + "\r" + down)
+  expect sitting.state.order.routines(:medium)
+    == [:pedal_filter, :torque_demand, :throttle_drive, :air_model, :fuel_dose]
+  expect sitting.selection().contains("Air model") and not screen.contains("»")
+  expect figures_for(screen, "Pedal → Throttle") == "1,365 -9,080"
+}
+
 test "a routine can be moved into an empty lane" {
   var sitting = Sitting(order_with([], []))
   _ = sitting.press(" " + left)
@@ -341,6 +350,15 @@ test "the smallest screen shows the selection, the overloads and the keys" {
   screen = sitting.press(down + down + " " + left)
   expect screen.count("OVERLOADED") == 3 and screen.contains("» Air model")
   expect screen.contains("q quit")
+}
+
+test "a long file name is cut short, and the rest of the title isn't" {
+  var sitting = Sitting(size: (80, 20))
+  sitting.state = App.new("x".repeat(100) + ".json", none)
+  title = sitting.press(budget_keys(8, 30_000)).lines()[0]
+  for text in ["Control Loop Lanes", "1 budget missed", "x…", "changed"] {
+    expect title.contains(text)
+  }
 }
 
 test "any keys work on a screen of any size" (choices: List<u8>, columns: u8, rows: u8) {
