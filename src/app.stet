@@ -3,7 +3,7 @@ import ./backward { Pair }
 import ./budgets { Budgets, is_within, parse_budget }
 import ./clearing { Slowdown }
 import ./controller { Lane, Route, Routine, routes }
-import ./document { Difference }
+import ./file_state { FileState, Status }
 import ./order { Order, Place }
 import ./plan { Plan }
 import ./playback { Playhead }
@@ -33,16 +33,7 @@ pub data App {
   order: Order,
   budgets: Budgets,
   file_name: Text,
-  // What was last opened or saved, or none if there's no file yet.
-  saved: Plan?,
-  // The file was opened with figures that aren't its plan's, and no save has succeeded since.
-  has_stale_figures: Bool = false,
-  // A save has failed or been refused since the last that succeeded, so the file may hold anything.
-  has_failed_save: Bool = false,
-  // What had become of the file when it was last looked at.
-  difference: Difference? = none,
-  // Whether the offer of R has reached the terminal. Keys that come together have no frame between.
-  is_offer_drawn: Bool = false,
+  file: FileState,
   selected: Routine = :throttle_drive,
   // While the selected routine is held, the arrows move it, and not the selection.
   is_holding: Bool = false,
@@ -66,35 +57,16 @@ pub data App {
   finding: Text = "",
 }
 
-pub fn App.new(file_name: Str, saved: Plan?, has_stale_figures: Bool = false) -> App {
-  opened = saved else Plan.initial()
-  App { order: opened.order, budgets: opened.budgets, file_name, saved, has_stale_figures }
+pub fn App.new(file_name: Str, file: FileState) -> App {
+  opened = file.baseline()
+  App { order: opened.order, budgets: opened.budgets, file_name, file }
 }
 
 pub fn App.plan(self) -> Plan { Plan { order: @order, budgets: @budgets } }
 
-// Each delay and response time is shown with its change from this plan's.
-pub fn App.baseline(self) -> Plan { @saved else Plan.initial() }
+pub fn App.file_status(self) -> Status { @file.status(@plan()) }
 
-// Whether the next start might not show this plan, or the file might not have its figures.
-pub fn App.needs_saving(self) -> Bool {
-  @plan() != @baseline() or @has_stale_figures or @has_failed_save or @difference is not none
-}
-
-pub fn App.mark_saved(edit self) {
-  (@saved, @has_stale_figures, @has_failed_save) = (@plan(), false, false)
-  @note_difference(none)
-}
-
-// An offer is to replace just what was found, so other contents need an offer of their own.
-pub fn App.note_difference(edit self, difference: Difference?) {
-  if difference != @difference { (@difference, @is_offer_drawn) = (difference, false) }
-}
-
-// What something else was found to have written in the file, which R offers to replace.
-pub fn App.theirs(self) -> [u8]? {
-  if @difference is some(:changed(theirs)) { theirs } else { none }
-}
+pub fn App.needs_saving(self) -> Bool { @file_status().needs_saving() }
 
 pub fn App.route(self) -> read Route { routes[@route_index] }
 

@@ -1,4 +1,5 @@
 import ./budgets { Budget, no_budgets }
+import ./file_state { FileState }
 import ./order { Order }
 import ./plan { Plan }
 import ./samples { budgets_of }
@@ -12,7 +13,7 @@ fn is_open(screen: Str) -> Bool { screen.contains("Budget for") }
 
 test "a budget is unsaved work, and each change to it is one step for u" {
   var sitting = Sitting(size: (80, 20))
-  sitting.state.saved = none
+  sitting.state.file = FileState(none)
   met = sitting.press(budget_keys(4, 20_445))
   expect met.contains("all budgets met") and met.contains("· changed")
 
@@ -70,7 +71,7 @@ test "Enter sets, Esc cancels, and Enter on nothing removes" {
 
 test "no key does its usual job while the field is open" {
   var sitting = Sitting()
-  sitting.state.note_difference(:changed(copy "hello".bytes))
+  sitting.state.file.note_difference(:changed(copy "hello".bytes))
   _ = sitting.press(" " + down + "b12")
   before = sitting.wait(1s)
   for key in ["\t", "\x1a", down, "\x1b[Z", "\x1b5"] {

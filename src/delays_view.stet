@@ -45,7 +45,9 @@ fn route_row(state: App, index: Size, route: Route, time_of: fn(Order, Route) ->
 
   if time_of(state.order, route) is some(time) {
     runs.push(Run { text: time.with_commas().pad_start(8), style: strong })
-    if time_of(state.baseline().order, route) is some(before) { runs.push(change(time - before)) }
+    if time_of(state.file.baseline().order, route) is some(before) {
+      runs.push(change(time - before))
+    }
   } else {
     runs.push(Run { text: " overloaded", style: alarm })
   }

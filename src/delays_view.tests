@@ -1,5 +1,6 @@
 // Compares the breakdown and the backward pairs on the screen with the processor model.
 import ./controller { Lane, Routine }
+import ./file_state { FileState }
 import ./order { Order }
 import ./processor { Trail }
 import ./samples { Move, extreme_orders, orders_after }
@@ -71,7 +72,7 @@ fn only_for_route(number: Int, text: Str) -> List<Text> {
 
 test "the traced route alone is underlined, a gain is green and a loss is red" {
   var sitting = Sitting()
-  sitting.state.saved = none
+  sitting.state.file = FileState(none)
   _ = sitting.press(" " + down)
   expect listed_where(edit sitting, style => style.underline)
     == only_for_route(4, "Pedal → Throttle")
@@ -90,7 +91,7 @@ test "for any order and route, just the right parts of the list are red, green a
 ) {
   for order in orders_after(moves) {
     var sitting = Sitting(order)
-    sitting.state.saved = none
+    sitting.state.file = FileState(none)
     rows = panel(sitting.press("{chosen + 1}"), "Longest delay")
     expect listed_where(edit sitting, style => style.underline)
       == only_for_route(chosen + 1, routes[chosen].title())

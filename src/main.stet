@@ -8,6 +8,7 @@ import terminal
 import extra/term_ui as ui
 import ./app { App, Request }
 import ./document { ChangedElsewhere, Document }
+import ./file_state { FileState }
 import ./view
 
 // So every write is a whole save, which first looks for someone else's change.
@@ -26,57 +27,57 @@ const time_to_stop = 5s
 type State { app: App, document: Document }
 
 // Fails if the file doesn't hold a saved order.
-fn State.new(file_name: Str, take file: Document) -> State {
-  State { app: App.new(file_name, file.plan(), file.has_stale_figures()), document: file }
+fn State.new(file_name: Str, take document: Document) -> State {
+  file = FileState(document.plan(), document.has_stale_figures())
+  State { app: App(file_name, file), document }
 }
 
-// Returns whether it's safe to quit.
-fn use_file(edit app: App, edit file: Document, request: Request) -> Bool {
-  claim result == not app.needs_saving()
+fn look_or_save(edit app: App, edit document: Document, request: Request) {
   claim if request is :look { Document.save never called }
-  claim if request is :look and result { Document.difference returned none }
+  claim if request is :look and not app.needs_saving() { Document.difference returned none }
 
-  if request is not :look { return save(edit app, edit file, request) }
-  app.note_difference(file.difference())
-  not app.needs_saving()
+  match request {
+    :look => app.file.note_difference(document.difference())
+    :save | :replace => save(edit app, edit document, request)
+  }
 }
 
-// Returns whether the order and the budgets were saved. If it wasn't, the screen says why.
-fn save(edit app: App, edit file: Document, request: Request) -> Bool {
+// If the order and the budgets weren't saved, the screen says why.
+fn save(edit app: App, edit document: Document, request: Request) {
   // The screen says "saved", and quitting stops asking, only once the file has been written.
-  claim if result { Document.save(plan: (old app).plan()) returned _ }
-  claim app.needs_saving() == not result
-  claim app.saved == if result { some(app.plan()) } else { old app.saved }
+  claim if not app.needs_saving() { Document.save(plan: (old app).plan()) returned _ }
+  claim app.file.saved == if app.needs_saving() { old app.file.saved } else { some(app.plan()) }
   claim app.plan() == (old app).plan()
 
   // Only R may replace what something else wrote, and only what the screen has warned of.
   claim before Document.save(_, _, replacing) {
     replacing is none
-      or (request is :replace and old app.is_offer_drawn and replacing == (old app).theirs())
+      or (request is :replace
+        and old app.file.is_offer_drawn
+        and replacing == (old app).file.theirs())
   }
 
-  replacing = if request is :replace and app.is_offer_drawn { copy app.theirs() } else { none }
-  file.save(app.plan(), replacing) catch e {
-    app.has_failed_save = true
+  replacing = if request is :replace { copy app.file.replaceable() } else { none }
+  document.save(app.plan(), replacing) catch e {
+    app.file.note_failed_save()
     match e {
       ChangedElsewhere(change) => {
-        again = if app.theirs() is some(earlier) and earlier != change.theirs {
+        again = if app.file.theirs() is some(earlier) and earlier != change.theirs {
           " again"
         } else {
           ""
         }
 
         app.warning = "Not saved: something else changed the file{again}."
-        app.note_difference(:changed(change.theirs))
+        app.file.note_difference(:changed(change.theirs))
       }
       io.Error(problem) => app.warning = "Not saved: {problem.reason}"
     }
 
-    return false
+    return
   }
 
-  app.mark_saved()
-  true
+  app.file.note_saved(app.plan())
 }
 
 // Takes over the terminal, runs the view until it ends, and then puts the terminal back.
@@ -86,7 +87,7 @@ fn run_on_screen(edit state: State) -> ui.Ending {
       with ui.View = edit provider {
         view.show(
           edit draft.app,
-          (edit current, request) => use_file(edit current, edit draft.document, request),
+          (edit current, request) => look_or_save(edit current, edit draft.document, request),
         )
       }
     })
@@ -100,8 +101,8 @@ fn run_on_screen(edit state: State) -> ui.Ending {
 pub fn main() -> u8 {
   options = cli.read<Options>("lanes") catch e { return cli.report(e) }
   path: Path = if options.file is some(named) { named.path() } else { "lanes.json" }
-  file = Document.open(path) catch e { return io.report(1, "lanes: {e}") }
-  var state = State(path.display(), file) catch e {
+  document = Document.open(path) catch e { return io.report(1, "lanes: {e}") }
+  var state = State(path.display(), document) catch e {
     return io.report(1, "lanes: {path.display()} doesn't hold a saved order: {e}")
   }
 

@@ -79,7 +79,7 @@ fn Desk.press(edit self, keys: Str) -> Text {
   frame = @session.render((edit provider) => with ui.View = edit provider {
     view.show(
       edit @state.app,
-      (edit current, request) => use_file(edit current, edit @state.document, request),
+      (edit current, request) => look_or_save(edit current, edit @state.document, request),
     )
   })
 
@@ -280,7 +280,8 @@ test "q says just what has become of the file, and asks only for a reason" (
   is_changed = not is_denied and desk.theirs() is not none
   is_removed = not is_denied and file_now() is none and desk.ours is not none
   screen = desk.take_step(if is_denied { :press_while_denied(:quit) } else { :press(:quit) })
-  is_unsaved = desk.state.app.plan() != desk.state.app.baseline() or desk.state.app.has_failed_save
+  file = desk.state.app.file
+  is_unsaved = desk.state.app.plan() != file.baseline() or file.has_failed_save
   expect desk.session.has_quit() == not (is_changed or is_removed or is_denied or is_unsaved)
   if desk.session.has_quit() { return }
 

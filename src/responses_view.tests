@@ -1,4 +1,6 @@
 import extra/tui { Color }
+import ./file_state { FileState }
+import ./plan { Plan }
 import ./processor
 import ./samples {
   Aims, Move, budgets_aimed_at, budgets_of, extreme_orders, order_with, orders_after,
@@ -116,10 +118,10 @@ test "every view says how many budgets are missed, once there is one" {
 test "the title has room for both the missed budgets and the longest news of the file" {
   var sitting = Sitting(size: (80, 20))
   sitting.state.budgets = [1; 8]
-  sitting.state.has_stale_figures = true
+  sitting.state.file = FileState(Plan.initial(), has_stale_figures: true)
   expect sitting.press(" " + down).contains("missed lanes.json · changed · figures out of date")
 
-  sitting.state.note_difference(:changed(copy "hello".bytes))
+  sitting.state.file.note_difference(:changed(copy "hello".bytes))
   screen = sitting.press("")
   expect screen.contains("8 budgets missed")
   expect screen.contains("R replaces what something else wrote")

@@ -2,6 +2,7 @@
 import extra/term_ui as ui
 import extra/tui { Frame }
 import ./app { App, Request }
+import ./file_state { FileState }
 import ./order { Order }
 import ./plan { Plan }
 import ./playback
@@ -22,18 +23,17 @@ pub fn pasted(text: Str) -> Text { "\x1b[200~{text}\x1b[201~" }
 pub data Sitting { state: App, session: ui.Session }
 
 pub fn Sitting.new(order: Order = Order.initial(), size: (Int, Int) = (80, 24)) -> Sitting {
-  Sitting { state: App.new("lanes.json", Plan { order }), session: ui.Session.new(size) }
+  Sitting { state: App("lanes.json", FileState(Plan { order })), session: ui.Session.new(size) }
 }
 
 pub fn Sitting.frame(edit self) -> Frame {
   @session.render((edit provider) => with ui.View = edit provider {
-    view.show(edit @state, pretend_to_use_file)
+    view.show(edit @state, pretend_to_look_or_save)
   })
 }
 
-fn pretend_to_use_file(edit state: App, request: Request) -> Bool {
-  if request is not :look { state.mark_saved() }
-  not state.needs_saving()
+fn pretend_to_look_or_save(edit state: App, request: Request) {
+  if request is not :look { state.file.note_saved(state.plan()) }
 }
 
 // Returns the text on the screen after these keys.

@@ -1,14 +1,15 @@
 // How the screen is laid out, and what each key does.
 import extra/term_ui as ui
-import extra/tui { Style }
 import ./app { App, BudgetField, Request }
 import ./budget_field
 import ./budgets { no_budgets }
 import ./controller { routes }
 import ./delays_view
+import ./file_view
 import ./lanes_view
-import ./look { alarm, caution, faint, good, strong }
+import ./look { alarm, faint, good, strong }
 import ./playback
+import ./replace_offer
 import ./responses_view
 import ./timeline_view
 
@@ -19,26 +20,21 @@ const min_rows = 20
 // A screen this tall shows the delays and the timeline together.
 const rows_for_both = 36
 
-// On a smaller screen, the question at q might be cut off before it offers R.
-const min_question_columns = 36
-const min_question_rows = 8
-
 // This runs again after every key or timer, so whatever has to happen once is inside a handler.
-// `use_file` returns whether it's safe to quit.
-pub fn show(edit state: App, use_file: fn(edit App, Request) -> Bool) {
+// `look_or_save` goes to the file, and notes in the state what came of that.
+pub fn show(edit state: App, look_or_save: fn(edit App, Request)) {
   var has_room_to_offer = false
   ui.with_size((columns, rows) => {
     has_room_for_panels = columns >= min_columns and rows >= min_rows
-    has_room_for_question = columns >= min_question_columns and rows >= min_question_rows
     has_room_to_offer = if state.is_confirming_quit {
-      has_room_for_question
+      replace_offer.fits_in_question(columns, rows)
     } else {
       has_room_for_panels
     }
 
     if has_room_for_panels {
       panels(state, rows >= rows_for_both)
-      handle_keys(edit state, rows >= rows_for_both, use_file)
+      handle_keys(edit state, rows >= rows_for_both, look_or_save)
     } else {
       ui.text(
         "This needs a terminal of {min_columns} by {min_rows}. Enlarge it, or press q to quit."
@@ -47,22 +43,11 @@ pub fn show(edit state: App, use_file: fn(edit App, Request) -> Bool) {
     }
   })
 
-  if ui.is_pressed(:char('q')) {
-    if use_file(edit state, :look) { ui.quit() } else { state.is_confirming_quit = true }
-  }
-
+  if ui.is_pressed(:char('q')) { file_view.quit_or_ask(edit state, look_or_save) }
   if state.playback is :playing(_) and ui.every("play", playback.tick) { state.advance_playback() }
-  offers_to_replace = state.theirs() is not none and has_room_to_offer
-  wait_for_offer_to_be_drawn(edit state, offers_to_replace)
-  if state.is_confirming_quit { quit_dialog(edit state, offers_to_replace, use_file) }
-}
-
-// No time passes between keys that come together, so even the shortest timer waits for a frame.
-fn wait_for_offer_to_be_drawn(edit state: App, offers_to_replace: Bool) {
-  if not offers_to_replace {
-    state.is_offer_drawn = false
-  } else if not state.is_offer_drawn and ui.after("offer", 1us) {
-    state.is_offer_drawn = true
+  offers_to_replace = replace_offer.update(edit state.file, has_room_to_offer)
+  if state.is_confirming_quit {
+    file_view.show_question(edit state, offers_to_replace, look_or_save)
   }
 }
 
@@ -85,21 +70,6 @@ fn panels(state: App, has_room_for_both: Bool) {
   }
 }
 
-fn file_status(state: App) -> (Text, Style) {
-  match state.difference {
-    some(:changed(_)) => return ("R replaces what something else wrote", alarm)
-    some(:removed) => return ("file removed", alarm)
-    some(:unreadable(_)) => return ("file can't be read", alarm)
-    none => {}
-  }
-
-  stale = if state.has_stale_figures { " · figures out of date" } else { "" }
-  if state.has_failed_save { return ("not saved{stale}", alarm) }
-  if state.plan() != state.baseline() { return ("changed{stale}", caution) }
-  if state.has_stale_figures { return ("figures out of date", caution) }
-  (if state.saved is none { "not saved yet" } else { "saved" }, faint)
-}
-
 fn budget_status(state: App) {
   missed = budgets.missed_count(state.order, state.budgets)
   if missed == 0 { return ui.label("all budgets met", style: good) }
@@ -107,7 +77,7 @@ fn budget_status(state: App) {
 }
 
 fn title_bar(state: App) {
-  (status, style) = file_status(state)
+  (status, style) = file_view.title_for(state.file_status())
   ui.row(gap: 1, () => {
     ui.label(" Control Loop Lanes", style: strong)
     if state.budgets != no_budgets { budget_status(state) }
@@ -116,11 +86,11 @@ fn title_bar(state: App) {
   })
 }
 
-fn handle_keys(edit state: App, has_room_for_both: Bool, use_file: fn(edit App, Request) -> Bool) {
+fn handle_keys(edit state: App, has_room_for_both: Bool, look_or_save: fn(edit App, Request)) {
   ui.intercept_keys(event => {
     if event is not :paste(_) {
       // A refusal stays until it has been drawn, whatever was typed behind it.
-      if state.theirs() is none or state.is_offer_drawn { state.warning.clear() }
+      if not replace_offer.is_pending(state.file) { state.warning.clear() }
       state.finding.clear()
     }
 
@@ -148,46 +118,8 @@ fn handle_keys(edit state: App, has_room_for_both: Bool, use_file: fn(edit App, 
   if ui.is_pressed(:char('b')) { state.budget_field = BudgetField {} }
   if ui.is_pressed(:char('f')) { state.find_better_order() }
   if ui.is_pressed(:char('u')) { state.undo() }
-  if ui.is_pressed(:char('s')) { _ = use_file(edit state, :save) }
-  if state.is_offer_drawn and ui.is_pressed(:char('R')) { _ = use_file(edit state, :replace) }
-}
-
-// Why q asks, if the reason isn't just a new order.
-fn reason_to_ask(state: App) -> Text? {
-  match state.difference {
-    some(:changed(_)) => "Something else changed the file."
-    some(:removed) => "The file was removed."
-    some(:unreadable(reason)) => "The file can't be read: {reason}."
-    none if state.has_stale_figures => "The file has figures out of date."
-    none if state.budgets != state.baseline().budgets => "The budgets have changed."
-    none => none
-  }
-}
-
-fn quit_dialog(edit state: App, offers_to_replace: Bool, use_file: fn(edit App, Request) -> Bool) {
-  ui.dialog("quit", "Save the new order before quitting?", () => {
-    if reason_to_ask(state) is some(reason) { ui.text(reason, style: alarm) }
-    if offers_to_replace {
-      ui.text("R replaces the file.", style: alarm)
-      if ui.is_pressed(:char('R'), help: "replace") and state.is_offer_drawn {
-        save_and_quit(edit state, :replace, use_file)
-      }
-    }
-
-    // It isn't suggested where it would be refused.
-    if ui.is_pressed(:char('s'), help: if state.theirs() is none { "save" } else { "" }) {
-      save_and_quit(edit state, :save, use_file)
-    }
-
-    if ui.is_pressed(:char('d'), help: "discard") { ui.quit() }
-    if ui.is_pressed(:escape, help: "go back") { state.is_confirming_quit = false }
-    ui.key_help()
-  })
-}
-
-fn save_and_quit(edit state: App, request: Request, use_file: fn(edit App, Request) -> Bool) {
-  state.is_confirming_quit = false
-  if use_file(edit state, request) { ui.quit() }
+  if ui.is_pressed(:char('s')) { look_or_save(edit state, :save) }
+  if replace_offer.is_accepted(state.file) { look_or_save(edit state, :replace) }
 }
 
 fn status_line(state: App, has_room_for_both: Bool) {

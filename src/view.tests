@@ -1,4 +1,5 @@
 import ./controller
+import ./file_state { FileState }
 import ./order { Order }
 import ./plan { Plan }
 import ./samples { Move, order_after, order_with, orders_after, workable_order_after }
@@ -161,7 +162,7 @@ test "any order's list shows each route's own delay, or that it has none" (moves
 
 fn expect_changes(order: Order, saved: Order?) {
   var sitting = Sitting(order)
-  sitting.state.saved = saved.map(earlier => Plan { order: earlier })
+  sitting.state.file = FileState(saved.map(earlier => Plan { order: earlier }))
   screen = sitting.press("")
   for route in routes {
     before = tracing.delay(saved else Order.initial(), route)
@@ -220,54 +221,6 @@ test "changes are counted from the last save" {
   expect figures_for(sitting.press(" " + down + "s"), "Pedal → Throttle") == "1,365"
   screen = sitting.press("u")
   expect figures_for(screen, "Pedal → Throttle") == "10,445 +9,080" and screen.contains("· changed")
-}
-
-test "q asks first only if the order has changed, and Esc goes back" {
-  var sitting = Sitting()
-  expect sitting.press(" " + down + "q").contains("Save the new order before quitting?")
-  expect not sitting.press("\x1b").contains("before quitting?") and not sitting.session.has_quit()
-  _ = sitting.press("uq")
-  expect sitting.session.has_quit()
-}
-
-// Returns whether R worked, which it may only if the screen said so.
-fn try_to_replace(size: (Int, Int), is_asked: Bool) -> Bool {
-  var sitting = Sitting(size: size)
-  sitting.state.note_difference(:changed(copy "hello".bytes))
-  screen = sitting.press(if is_asked { "q" } else { "" })
-  _ = sitting.wait(1s)
-  _ = sitting.press("R")
-  is_replaced = not sitting.state.needs_saving()
-  expect is_replaced == screen.contains("R replaces")
-  expect sitting.session.has_quit() == (is_replaced and is_asked)
-  is_replaced
-}
-
-test "on a screen of any size, R works just when it's offered" (
-  columns: u8,
-  rows: u8,
-  is_asked: Bool,
-) {
-  _ = try_to_replace((Int(columns), Int(rows)), is_asked)
-}
-
-test "the question offers R on a screen that's too small for the title" {
-  expect try_to_replace((80, 20), is_asked: false) and not try_to_replace((79, 20), is_asked: false)
-  expect try_to_replace(each((79, 20), (36, 8)), is_asked: true)
-  expect not try_to_replace(each((35, 8), (36, 7), (10, 3)), is_asked: true)
-}
-
-test "an offer that has left the screen has to be drawn again before R works" {
-  var sitting = Sitting()
-  sitting.state.note_difference(:changed(copy "hello".bytes))
-  expect sitting.wait(1s).contains("R replaces")
-  sitting.session.resize((60, 15))
-  expect not sitting.press("").contains("R replaces")
-  expect sitting.press("qR").contains("R replaces") and sitting.state.needs_saving()
-
-  _ = sitting.wait(1s)
-  _ = sitting.press("R")
-  expect sitting.session.has_quit() and not sitting.state.needs_saving()
 }
 
 test "the timeline shows the lanes taking turns, and a backward pair's long wait" {
@@ -350,15 +303,6 @@ test "the smallest screen shows the selection, the overloads and the keys" {
   screen = sitting.press(down + down + " " + left)
   expect screen.count("OVERLOADED") == 3 and screen.contains("» Air model")
   expect screen.contains("q quit")
-}
-
-test "a long file name is cut short, and the rest of the title isn't" {
-  var sitting = Sitting(size: (80, 20))
-  sitting.state = App.new("x".repeat(100) + ".json", none)
-  title = sitting.press(budget_keys(8, 30_000)).lines()[0]
-  for text in ["Control Loop Lanes", "1 budget missed", "x…", "changed"] {
-    expect title.contains(text)
-  }
 }
 
 test "any keys work on a screen of any size" (choices: List<u8>, columns: u8, rows: u8) {
