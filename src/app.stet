@@ -1,8 +1,8 @@
 // The state of the interface, and what the engineer can do to it. It knows nothing of the screen.
 import ./backward { Pair }
-import ./budgets { Budgets, is_within, parse_budget }
+import ./budgets { Budgets, keeps_met_budgets, parse_budget }
 import ./clearing { Slowdown }
-import ./controller { Lane, Route, Routine, routes }
+import ./controller { Lane, Route, RouteIndex, Routine, routes }
 import ./file_state { FileState, Status }
 import ./order { Order, Place }
 import ./plan { Plan }
@@ -12,8 +12,6 @@ import ./search
 import ./tracing { Journey }
 
 pub type Direction = up | down | left | right
-
-pub type RouteIndex = Int where 0 <= it < routes.size
 
 pub type Playback = stopped | playing(ticks: Size) | paused(ticks: Size)
 
@@ -200,11 +198,7 @@ pub fn App.find_better_order(edit self) {
     if schedule.is_overloaded(@order, lane) { schedule.is_overloaded(old @order, lane) }
   }
 
-  claim every index, route in routes {
-    if @budgets[index] is some(budget) and is_within(old @order, route, budget) {
-      is_within(@order, route, budget)
-    }
-  }
+  claim keeps_met_budgets(old @order, @order, @budgets)
 
   @finding = match search.find_better(@order, @budgets) {
     :found(better, moves) => {

@@ -65,6 +65,15 @@ pub spec fn is_within(order: Order, route: Route, budget: Int) -> Bool {
   response.time(order, route) is some(time) and time <= budget
 }
 
+// Whether every budget that was met before a change of order is still met after it.
+pub spec fn keeps_met_budgets(before: Order, after: Order, budgets: Budgets) -> Bool {
+  every index, route in routes {
+    if budgets[index] is some(budget) and is_within(before, route, budget) {
+      is_within(after, route, budget)
+    }
+  }
+}
+
 pub fn missed_count(order: Order, budgets: Budgets) -> Size {
   claim (result == 0) == every index, route in routes {
     if budgets[index] is some(budget) { is_within(order, route, budget) }

@@ -1,12 +1,12 @@
 // Clears all the backward pairs at once, by reordering each lane's own routines.
 import ./backward { Pair }
-import ./budgets { Budgets, is_within, verdict }
-import ./controller { Lane, Routine, routes }
+import ./budgets { Budgets, is_within, keeps_met_budgets, verdict }
+import ./controller { Lane, RouteIndex, Routine, routes }
 import ./order { Order }
 import ./response
 import ./schedule
 
-pub type Outcome = cleared(Order, pair_count: Size) | no_pairs | breaks_budget(route_index: Size)
+pub type Outcome = cleared(Order, pair_count: Size) | no_pairs | breaks_budget(RouteIndex)
 
 // Mending one route can delay another, so this refuses if a budget that's met would be missed.
 pub fn clear_pairs(order: Order, budgets: Budgets) -> Outcome {
@@ -17,19 +17,12 @@ pub fn clear_pairs(order: Order, budgets: Budgets) -> Outcome {
 
   // It refuses only for a budget that would really break, and never breaks one.
   claim if result is :breaks_budget(index) {
-    index < routes.size
-      and budgets[index] is some(budget)
+    budgets[index] is some(budget)
       and is_within(order, routes[index], budget)
       and not is_within(without_pairs(order), routes[index], budget)
   }
 
-  claim if result is :cleared(cleared, _) {
-    every index, route in routes {
-      if budgets[index] is some(budget) and is_within(order, route, budget) {
-        is_within(cleared, route, budget)
-      }
-    }
-  }
+  claim if result is :cleared(cleared, _) { keeps_met_budgets(order, cleared, budgets) }
 
   claim never panics
   claim terminates
@@ -49,7 +42,7 @@ pub fn clear_pairs(order: Order, budgets: Budgets) -> Outcome {
 }
 
 // A route whose response time grew, with its times before and after.
-pub data Slowdown { route_index: Size, before: Int, after: Int }
+pub data Slowdown { route_index: RouteIndex, before: Int, after: Int }
 
 // The route whose response time grew by the greatest factor, or the first of those that tie.
 pub fn greatest_slowdown(before: Order, after: Order) -> Slowdown? {
@@ -76,7 +69,7 @@ pub fn greatest_slowdown(before: Order, after: Order) -> Slowdown? {
 // Whether that's the right one to name among the first `count` routes, with its true times.
 spec fn is_greatest_slowdown(named: Slowdown?, before: Order, after: Order, count: Int) -> Bool {
   (if named is some(slowdown) {
-    slowdown.route_index < min(count, routes.size)
+    slowdown.route_index < count
       and response.time(before, routes[slowdown.route_index]) == slowdown.before
       and response.time(after, routes[slowdown.route_index]) == slowdown.after
       and slowdown.before < slowdown.after

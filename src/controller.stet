@@ -79,6 +79,9 @@ pub const route_count = 8
 
 claim routes.size == route_count
 
+// The screen numbers the routes from 1, so it shows one more than this.
+pub type RouteIndex = Int where 0 <= it < route_count
+
 fn find_routes() -> List<Route> {
   sensors = Value.all.filter(value => value.role is :sensor)
   sensors.flat_map(sensor => ways_to_outputs(sensor).map(routines => Route { sensor, routines }))

@@ -4,7 +4,7 @@ import extra/tui { Run, Style }
 import ./app { App }
 import ./backward { Pair }
 import ./breakdown
-import ./controller { Route, routes }
+import ./controller { Route, RouteIndex, routes }
 import ./look { alarm, caution, faint, lane_style, micros, plain, strong }
 import ./order { Order }
 import ./tracing
@@ -26,7 +26,7 @@ pub fn list_routes(state: App, title: Str, time_of: fn(Order, Route) -> Int?, fo
   })
 }
 
-fn route_row(state: App, index: Size, route: Route, time_of: fn(Order, Route) -> Int?) {
+fn route_row(state: App, index: RouteIndex, route: Route, time_of: fn(Order, Route) -> Int?) {
   title_style = if index == state.route_index {
     Style { bold: true, underline: true }
   } else {

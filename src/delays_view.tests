@@ -87,7 +87,7 @@ test "the traced route alone is underlined, a gain is green and a loss is red" {
 
 test "for any order and route, just the right parts of the list are red, green and underlined" (
   moves: List<Move>,
-  chosen: app.RouteIndex,
+  chosen: RouteIndex,
 ) {
   for order in orders_after(moves) {
     var sitting = Sitting(order)

@@ -3,7 +3,7 @@ import json { Json }
 import system { unquoted_line }
 import ./backward
 import ./budgets { Budget, Budgets, no_budgets }
-import ./controller { Lane, Route, Routine, Value, routes }
+import ./controller { Lane, Route, RouteIndex, Routine, Value, routes }
 import ./order { Order }
 import ./plan { Plan }
 import ./response
@@ -42,7 +42,7 @@ data BudgetReport { sensor: Value, output: Value, budget_us: Budget, is_met: Boo
 
 BudgetReport is Json { null_is_none = false }
 
-fn BudgetReport.route_index(self) -> Size? {
+fn BudgetReport.route_index(self) -> RouteIndex? {
   routes.find_where(route => route.sensor == @sensor and route.output() == @output)
 }
 

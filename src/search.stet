@@ -1,7 +1,7 @@
 // Looks for an order, one or two moves away, that comes closer to meeting the budgets.
 part search_rules
 
-import ./budgets { Budgets, is_within }
+import ./budgets { Budgets, is_within, keeps_met_budgets }
 import ./controller { Lane, Routine, route_count, routes }
 import ./order { Order, Place }
 import ./response
@@ -43,11 +43,7 @@ pub fn find_better(order: Order, budgets: Budgets) -> Outcome {
 
   // Whatever it takes to qualify, no lane is overloaded and no budget that was met is broken.
   claim if result is :found(better, _) {
-    is_workable(better) and every index, route in routes {
-      if budgets[index] is some(budget) and is_within(order, route, budget) {
-        is_within(better, route, budget)
-      }
-    }
+    is_workable(better) and keeps_met_budgets(order, better, budgets)
   }
 
   claim never panics

@@ -1,5 +1,5 @@
 // Compares every cell of the timeline with what the processor model did in that column's time.
-import ./controller { Route, routes }
+import ./controller { Route, RouteIndex, routes }
 import ./processor { Execution, Recording, Trail }
 import ./samples { Move, extreme_orders, orders_after }
 import ./sitting { Sitting, panel }
@@ -140,7 +140,7 @@ type Writes = Int where -101 <= it <= 101
 
 test "any order's timeline shows a reading that the processor really carries" (
   moves: List<Move>,
-  index: app.RouteIndex,
+  index: RouteIndex,
   writes: Writes,
 ) {
   set_time_limit(120s)

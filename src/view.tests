@@ -259,7 +259,7 @@ test "the timeline has no journey through an overloaded lane" {
 
 test "any route's timeline has a run for each of its routines" (
   moves: List<Move>,
-  index: app.RouteIndex,
+  index: controller.RouteIndex,
 ) {
   var sitting = Sitting(workable_order_after(moves))
   lines = sitting.press("t{index + 1}").lines()
