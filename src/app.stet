@@ -1,14 +1,11 @@
 // The state of the interface, and what the engineer can do to it. It knows nothing of the screen.
-import ./backward { Pair }
-import ./budgets { Budgets, keeps_met_budgets, parse_budget }
-import ./clearing { Slowdown }
+import ./budgets { Budgets, parse_budget }
 import ./controller { Lane, Route, RouteIndex, Routine, routes }
 import ./file_state { FileState, Status }
+import ./improve { Finding }
 import ./order { Order, Place }
 import ./plan { Plan }
 import ./playback { Playhead }
-import ./schedule
-import ./search
 import ./tracing { Journey }
 
 pub type Direction = up | down | left | right
@@ -52,7 +49,7 @@ pub data App {
   // This is shown until the next key.
   warning: Text = "",
   // What f did, or why it did nothing. This too is shown until the next key.
-  finding: Text = "",
+  finding: Finding? = none,
 }
 
 pub fn App.new(file_name: Str, file: FileState) -> App {
@@ -169,75 +166,21 @@ fn App.move_selected(edit self, direction: Direction) {
   @rewind()
 }
 
-pub fn App.find_better_order(edit self) {
-  claim @budgets == old @budgets
-  claim @order == match search.find_better(old @order, @budgets) {
-    :found(better, _) => better
-    :nothing_missed if clearing.clear_pairs(old @order, @budgets) is :cleared(cleared, _) => cleared
-    else => old @order
-  }
+// This is one step for undo, however many routines it moves.
+pub fn App.improve_order(edit self) {
+  spec decided = improve.decide(old @order, old @budgets)
 
+  claim @order == decided.order and @finding == decided.finding
   claim @history
     == if @order == old @order { old @history } else { old @history + [:reorder(old @order)] }
+  claim @budgets == old @budgets
   claim @selected == old @selected and @route_index == old @route_index
-  claim if @finding.starts_with("Cleared") {
-    (every pair: Pair { not backward.is_backward(@order, pair) }) and every routine: Routine {
-      @order.place(routine).lane == (old @order).place(routine).lane
-    }
-  }
 
-  claim if search.find_better(old @order, @budgets) is :nothing_missed and @order != old @order {
-    @finding == describe_clearing(
-      backward.pairs(old @order).size,
-      clearing.greatest_slowdown(old @order, @order),
-    )
-  }
-
-  // Whichever job it does, no lane becomes overloaded and no budget that was met is broken.
-  claim every lane: Lane {
-    if schedule.is_overloaded(@order, lane) { schedule.is_overloaded(old @order, lane) }
-  }
-
-  claim keeps_met_budgets(old @order, @order, @budgets)
-
-  @finding = match search.find_better(@order, @budgets) {
-    :found(better, moves) => {
-      @reorder(better)
-      "Moved {moves.map(move => move.routine.title).join(" and ")}. Press u to take that back."
-    }
-    :overloaded => "Nothing moved: a lane is overloaded."
-    :nothing_missed => @clear_backward_pairs()
-    :nothing_qualifies =>
-      "Nothing moved: no order within two moves qualifies. One further away might."
-  }
-}
-
-// Returns what to say about it.
-fn App.clear_backward_pairs(edit self) -> Text {
-  match clearing.clear_pairs(@order, @budgets) {
-    :cleared(order, count) => {
-      slowdown = clearing.greatest_slowdown(@order, order)
-      @reorder(order)
-      describe_clearing(count, slowdown)
-    }
-    :no_pairs => "Nothing moved: no budget is missed, and there's no backward pair."
-    :breaks_budget(index) =>
-      "Nothing moved: clearing the backward pairs would break route {index + 1}'s budget."
-  }
-}
-
-// This is terse so that it fits in 80 columns, even with ten pairs and times of six digits.
-fn describe_clearing(pair_count: Size, slowdown: Slowdown?) -> Text {
-  cleared = "Cleared {pair_count.with_noun("backward pair", "backward pairs")}."
-  slowed = slowdown else return "{cleared} Press u to take that back."
-  times = "{slowed.before.with_commas()}→{slowed.after.with_commas()} µs"
-  "{cleared} Route {slowed.route_index + 1} slowed {times}. u takes it back."
-}
-
-// This is one step for undo, however many routines it moves.
-fn App.reorder(edit self, take order: Order) {
+  decision = improve.decide(@order, @budgets)
+  @finding = decision.finding
+  if decision.order == @order { return }
   @history.push(:reorder(@order))
-  @order = order
+  @order = decision.order
   @rewind()
 }
 

@@ -2,9 +2,12 @@
 // budgets.
 import ./backward
 import ./budgets { Budget }
+import ./clearing
 import ./response
 import ./samples
-import ./sitting { Sitting, budget_keys, down, left, right, up }
+import ./schedule
+import ./search
+import ./sitting { Sitting, budget_keys, down, last_line, left, right, up }
 
 type Press =
   | arrow(Direction)
@@ -67,6 +70,22 @@ fn Model.arrow(edit self, direction: Direction) {
   }
 }
 
+// The order that f changes to, if any. search.tests and clearing.tests check which that is.
+fn Model.improved(self) -> Order? {
+  order = Order.from_lanes(@lanes) catch _ { panic("a routine was lost") }
+  if search.find_better(order, @budgets) is some(better) { return better.order }
+  if Lane.all.any(lane => schedule.is_overloaded(order, lane)) { return none }
+  for index, route in routes {
+    if @budgets[index] is some(budget)
+        and response.time(order, route) is some(time)
+        and time > budget {
+      return none
+    }
+  }
+
+  if clearing.clear_pairs(order, @budgets) is :cleared(cleared, _) { cleared } else { none }
+}
+
 fn Model.take_press(edit self, press: Press) {
   match press {
     :arrow(direction) => @arrow(direction)
@@ -76,15 +95,7 @@ fn Model.take_press(edit self, press: Press) {
       if moved is some(routine) and routine != @selected { @is_holding = false }
       (@lanes, @budgets, @selected) = (lanes, budgets, moved else @selected)
     }
-    :find => {
-      // search.tests and clearing.tests check which order this is.
-      order = Order.from_lanes(@lanes) catch _ { panic("a routine was lost") }
-      next = match search.find_better(order, @budgets) {
-        :found(better, _) => better
-        :nothing_missed if clearing.clear_pairs(order, @budgets) is :cleared(cleared, _) => cleared
-        else => return
-      }
-
+    :find => if @improved() is some(next) {
       @past.push((@lanes, @budgets, none))
       @lanes = lanes_of(next)
     }
@@ -260,8 +271,6 @@ fn expect_refusal(edit sitting: Sitting, reason: Str) {
   expect sitting.state.plan() == before.plan() and sitting.state.history == before.history
 }
 
-fn last_line(screen: Str) -> Text { (screen.lines().last() else panic("it's blank")).trim() }
-
 test "a press that meets the last budget stops there, and the next clears the pairs" {
   var sitting = Sitting(size: (80, 20))
   expect sitting.press(budget_keys(8, 30_000) + "ff").contains("all budgets met")
@@ -321,13 +330,6 @@ test "of two routes that clearing slows by just the same factor, f names the fir
   expect response_times(sitting)[4] == 11_460
   expect last_line(sitting.press("f")).contains("Route 2 slowed 12,000→15,000 µs.")
   expect response_times(sitting)[4] == 14_325
-}
-
-test "the longest thing that f could say fits on one line" {
-  var sitting = Sitting(size: (80, 20))
-  sitting.state.finding =
-    describe_clearing(10, Slowdown { route_index: 7, before: 999_998, after: 999_999 })
-  expect last_line(sitting.press("")) == sitting.state.finding
 }
 
 test "f names no route if clearing slows none" {

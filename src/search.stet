@@ -9,7 +9,7 @@ import ./schedule
 
 pub data Move { routine: Routine, to: Place }
 
-pub type Outcome = found(Order, List<Move>) | overloaded | nothing_missed | nothing_qualifies
+pub data Better { order: Order, moves: List<Move> }
 
 // An order in which no lane is overloaded, with each route's response time.
 type Timed { order: Order, times: [Size; route_count] }
@@ -21,11 +21,10 @@ type Rank = (Int, Int, Int)
 
 data Candidate { order: Order, moves: List<Move>, rank: Rank }
 
-pub fn find_better(order: Order, budgets: Budgets) -> Outcome {
-  claim (result is :overloaded) == not is_workable(order)
-  claim (result is :nothing_missed) == (is_workable(order) and meets_all(order, budgets))
-  claim if result is :found(better, moves) {
-    leads_to(order, moves, better) and is_qualified(better, order, budgets)
+// Returns none if no order qualifies. None does while a lane is overloaded or no budget is missed.
+pub fn find_better(order: Order, budgets: Budgets) -> Better? {
+  claim if result is some(better) {
+    leads_to(order, better.moves, better.order) and is_qualified(better.order, order, budgets)
   }
 
   // If any order within two moves qualifies, one is found that's at least as good.
@@ -42,15 +41,15 @@ pub fn find_better(order: Order, budgets: Budgets) -> Outcome {
   }
 
   // Whatever it takes to qualify, no lane is overloaded and no budget that was met is broken.
-  claim if result is :found(better, _) {
-    is_workable(better) and keeps_met_budgets(order, better, budgets)
+  claim if result is some(better) {
+    is_workable(better.order) and keeps_met_budgets(order, better.order, budgets)
   }
 
   claim never panics
   claim terminates
 
-  now = with_times(order) else return :overloaded
-  if excess(now, budgets) == 0 { return :nothing_missed }
+  now = try with_times(order)
+  if excess(now, budgets) == 0 { return none }
 
   var best: Candidate? = none
   near = orders_near(order)
@@ -76,8 +75,8 @@ pub fn find_better(order: Order, budgets: Budgets) -> Outcome {
     best = Candidate { order: other, moves, rank }
   }
 
-  chosen = best else return :nothing_qualifies
-  :found(chosen.order, chosen.moves)
+  chosen = try best
+  Better { order: chosen.order, moves: chosen.moves }
 }
 
 // Each order within two moves, with the fewest moves that reach it. Most can be reached in several

@@ -1,5 +1,5 @@
-import ./budgets { no_budgets }
-import ./samples { Aims, budgets_aimed_at, budgets_of, order_with, workable_order_after }
+import ./improve
+import ./samples { Aims, budgets_aimed_at, budgets_of, workable_order_after }
 
 // The model works on plain lists, and is written from the ticket's words.
 type Lanes = [List<Routine>; 3]
@@ -49,14 +49,17 @@ fn model_rank(lanes: Lanes, move_count: Int, before: [Int], budgets: Budgets) ->
 }
 
 fn expect_same_as_model(order: Order, budgets: Budgets) {
-  outcome = find_better(order, budgets)
+  found = find_better(order, budgets)
   before = times_in(lanes_of(order)) else {
-    expect outcome is :overloaded
+    expect found is none and improve.decide(order, budgets).finding is :overloaded
     return
   }
 
   if every index, time in before { time <= (budgets[index] else time) } {
-    expect outcome is :nothing_missed
+    expect found is none
+    expect improve.decide(order, budgets).finding is :cleared(_, _)
+      | :nothing_to_do
+      | :breaks_budget(_)
     return
   }
 
@@ -64,8 +67,8 @@ fn expect_same_as_model(order: Order, budgets: Budgets) {
   twos = Set.of(ones.flat_map(lanes => one_move_from(lanes))).keys()
   ranks = ones.filter_map(lanes => model_rank(lanes, 1, before, budgets))
     + twos.filter_map(lanes => model_rank(lanes, 2, before, budgets))
-  :found(better, moves) = outcome else {
-    expect ranks.is_empty() and outcome is :nothing_qualifies
+  some(Better { order: better, moves }) = found else {
+    expect ranks.is_empty() and improve.decide(order, budgets).finding is :nothing_qualifies
     return
   }
 
@@ -80,18 +83,9 @@ fn expect_same_as_model(order: Order, budgets: Budgets) {
   }
 }
 
-test "it says why there's nothing to do, and an overload comes first" {
-  overloaded = order_with([:heat_model], [])
-  expect find_better(overloaded, each(no_budgets, budgets_of([(4, 1)]))) is :overloaded
-  expect find_better(Order.initial(), each(no_budgets, budgets_of([(4, 20_445)])))
-    is :nothing_missed
-  expect find_better(Order.initial(), budgets_of([(1, 1_250), (3, 1_295)])) is :nothing_qualifies
-}
-
 test "one move is preferred to two that meet the budget as well" {
-  :found(better, moves) =
-    find_better(Order.initial(), budgets_of([(4, 12_000)])) else panic("nothing was found")
-  expect moves.size == 1 and response.time(better, routes[3]) == 11_365
+  better = find_better(Order.initial(), budgets_of([(4, 12_000)])) else panic("nothing was found")
+  expect better.moves.size == 1 and response.time(better.order, routes[3]) == 11_365
 }
 
 test "the extreme orders are searched as they are in a plain model" {

@@ -1,11 +1,11 @@
 // The rules of the search, in the terms that its claims use. None of this runs.
 part of search
 
-spec fn is_workable(order: Order) -> Bool {
+pub spec fn is_workable(order: Order) -> Bool {
   every lane: Lane { not schedule.is_overloaded(order, lane) }
 }
 
-spec fn meets_all(order: Order, budgets: Budgets) -> Bool {
+pub spec fn meets_all(order: Order, budgets: Budgets) -> Bool {
   every index, route in routes {
     if budgets[index] is some(budget) { is_within(order, route, budget) }
   }
@@ -66,15 +66,15 @@ spec fn ranks_as_well(
 }
 
 spec fn is_no_worse(
-  outcome: Outcome,
+  found: Better?,
   other: Order,
   other_moves: Int,
   present: Order,
   budgets: Budgets,
 ) -> Bool {
   if is_qualified(other, present, budgets) {
-    outcome is :found(better, moves)
-      and ranks_as_well(better, moves.size, other, other_moves, budgets)
+    found is some(better)
+      and ranks_as_well(better.order, better.moves.size, other, other_moves, budgets)
   }
 }
 

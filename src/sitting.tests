@@ -66,3 +66,5 @@ pub fn panel(screen: Str, title: Str) -> List<Text> {
 }
 
 pub fn single_spaced(line: Str) -> Text { line.words().list().join(" ") }
+
+pub fn last_line(screen: Str) -> Text { (screen.lines().last() else panic("it's blank")).trim() }

@@ -6,6 +6,7 @@ import ./budgets { no_budgets }
 import ./controller { routes }
 import ./delays_view
 import ./file_view
+import ./improve_view
 import ./lanes_view
 import ./look { alarm, faint, good, strong }
 import ./playback
@@ -91,7 +92,7 @@ fn handle_keys(edit state: App, has_room_for_both: Bool, look_or_save: fn(edit A
     if event is not :paste(_) {
       // A refusal stays until it has been drawn, whatever was typed behind it.
       if not replace_offer.is_pending(state.file) { state.warning.clear() }
-      state.finding.clear()
+      state.finding = none
     }
 
     // The question at q can be asked over an open field, from a screen that's too small to show it.
@@ -116,16 +117,16 @@ fn handle_keys(edit state: App, has_room_for_both: Bool, look_or_save: fn(edit A
   if ui.is_pressed(:char(',')) { state.step_write(-1) }
   if ui.is_pressed(:char('.')) { state.step_write(1) }
   if ui.is_pressed(:char('b')) { state.budget_field = BudgetField {} }
-  if ui.is_pressed(:char('f')) { state.find_better_order() }
+  if ui.is_pressed(:char('f')) { state.improve_order() }
   if ui.is_pressed(:char('u')) { state.undo() }
   if ui.is_pressed(:char('s')) { look_or_save(edit state, :save) }
   if replace_offer.is_accepted(state.file) { look_or_save(edit state, :replace) }
 }
 
 fn status_line(state: App, has_room_for_both: Bool) {
-  if not state.finding.is_empty() { ui.text(" {state.finding}", style: strong) }
+  if state.finding is some(finding) { ui.text(" {improve_view.describe(finding)}", style: strong) }
   if not state.warning.is_empty() { ui.text(" {state.warning}", style: alarm) }
-  if not state.finding.is_empty() or not state.warning.is_empty() { return }
+  if state.finding is not none or not state.warning.is_empty() { return }
 
   var hints: List<(Str, Str)> = [
     ("↑↓←→", if state.is_holding { "move" } else { "select" }),
