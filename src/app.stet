@@ -12,6 +12,18 @@ pub type Direction = up | down | left | right
 
 pub type Playback = stopped | playing(ticks: Size) | paused(ticks: Size)
 
+// Which of the routes' times are listed. The hints on the screen use these names.
+pub type Listing = delays | responses
+
+// What's in view below the lanes.
+pub type Panels = list_alone(Listing) | timeline_alone(covered: Listing) | both(Listing)
+
+// What v lists next. Response times that the timeline has covered count as hidden.
+pub table Panels.next_listing(self) -> Listing {
+  :list_alone(:responses) or :both(:responses) => :delays
+  _ => :responses
+}
+
 // What a key asks of the file. Only `replace` may write over what something else wrote.
 pub type Request = look | save | replace
 
@@ -34,10 +46,9 @@ pub data App {
   is_holding: Bool = false,
   // The route that's being traced. At first it's the one with the initial backward pair.
   route_index: RouteIndex = 3,
-  // On a short screen, the timeline takes the place of the delays.
-  shows_timeline: Bool = false,
-  // The response times take the place of the delays, on a screen of any height.
-  shows_responses: Bool = false,
+  listing: Listing = :delays,
+  // On a short screen, the timeline takes the place of the list.
+  prefers_timeline: Bool = false,
   // Which write of the output the timeline shows, counted from the slowest.
   write_offset: Int = 0,
   playback: Playback = :stopped,
@@ -75,14 +86,14 @@ pub fn App.step_route(edit self, steps: Int) {
   @choose_route((@route_index + steps).floor_mod(routes.size))
 }
 
-// Response times that the timeline has covered count as hidden.
-pub fn App.are_responses_in_view(self, has_room_for_both: Bool) -> Bool {
-  @shows_responses and (has_room_for_both or not @shows_timeline)
+pub fn App.panels(self, has_room_for_both: Bool) -> Panels {
+  if has_room_for_both { return :both(@listing) }
+  if @prefers_timeline { :timeline_alone(@listing) } else { :list_alone(@listing) }
 }
 
-pub fn App.toggle_responses(edit self, has_room_for_both: Bool) {
-  @shows_responses = not @are_responses_in_view(has_room_for_both)
-  if @shows_responses { @shows_timeline = false }
+pub fn App.switch_listing(edit self, in_view: Panels) {
+  @listing = in_view.next_listing()
+  if @listing is :responses { @prefers_timeline = false }
 }
 
 // The journey that the timeline shows, or none if the route passes through an overloaded lane.
@@ -91,7 +102,7 @@ pub fn App.journey(self) -> Journey? {
 }
 
 pub fn App.step_write(edit self, steps: Int) {
-  @shows_timeline = true
+  @prefers_timeline = true
   @write_offset += steps
   @playback = :stopped
 }
@@ -104,7 +115,7 @@ pub fn App.playhead(self) -> Playhead? {
 }
 
 pub fn App.play_or_pause(edit self) {
-  @shows_timeline = true
+  @prefers_timeline = true
   @playback = match @playback {
     :stopped => :playing(0)
     :playing(ticks) => :paused(ticks)

@@ -1,6 +1,6 @@
 // How the screen is laid out, and what each key does.
 import extra/term_ui as ui
-import ./app { App, BudgetField, Request }
+import ./app { App, BudgetField, Listing, Panels, Request }
 import ./budget_field
 import ./budgets { no_budgets }
 import ./controller { routes }
@@ -34,8 +34,9 @@ pub fn show(edit state: App, look_or_save: fn(edit App, Request)) {
     }
 
     if has_room_for_panels {
-      panels(state, rows >= rows_for_both)
-      handle_keys(edit state, rows >= rows_for_both, look_or_save)
+      panels = state.panels(has_room_for_both: rows >= rows_for_both)
+      draw(state, panels)
+      handle_keys(edit state, panels, look_or_save)
     } else {
       ui.text(
         "This needs a terminal of {min_columns} by {min_rows}. Enlarge it, or press q to quit."
@@ -52,22 +53,28 @@ pub fn show(edit state: App, look_or_save: fn(edit App, Request)) {
   }
 }
 
-fn panels(state: App, has_room_for_both: Bool) {
+fn draw(state: App, panels: Panels) {
   title_bar(state)
   lanes_view.show(state)
-  if state.are_responses_in_view(has_room_for_both) {
-    responses_view.show(state, () => border_hints(state, has_room_for_both))
-  } else if has_room_for_both or not state.shows_timeline {
-    delays_view.show(state, () => border_hints(state, has_room_for_both))
+  match panels {
+    :list_alone(listing) => show_list(state, listing, () => border_hints(panels))
+    :timeline_alone(_) => timeline_view.show(state, () => border_hints(panels))
+    :both(listing) => {
+      show_list(state, listing, () => border_hints(panels))
+      timeline_view.show(state, () => {})
+    }
   }
 
-  if has_room_for_both or state.shows_timeline {
-    timeline_view.show(state, () => if not has_room_for_both { border_hints(state, false) })
-  }
-
-  status_line(state, has_room_for_both)
+  status_line(state, panels)
   if state.budget_field is some(field) and not state.is_confirming_quit {
     budget_field.show(state, field)
+  }
+}
+
+fn show_list(state: App, listing: Listing, footer: fn()) {
+  match listing {
+    :delays => delays_view.show(state, footer)
+    :responses => responses_view.show(state, footer)
   }
 }
 
@@ -87,7 +94,7 @@ fn title_bar(state: App) {
   })
 }
 
-fn handle_keys(edit state: App, has_room_for_both: Bool, look_or_save: fn(edit App, Request)) {
+fn handle_keys(edit state: App, panels: Panels, look_or_save: fn(edit App, Request)) {
   ui.intercept_keys(event => {
     if event is not :paste(_) {
       // A refusal stays until it has been drawn, whatever was typed behind it.
@@ -111,8 +118,8 @@ fn handle_keys(edit state: App, has_room_for_both: Bool, look_or_save: fn(edit A
     if ui.is_pressed(:char(Char(u8('1' + index)))) { state.choose_route(index) }
   }
 
-  if ui.is_pressed(:char('t')) { state.shows_timeline = not state.shows_timeline }
-  if ui.is_pressed(:char('v')) { state.toggle_responses(has_room_for_both) }
+  if ui.is_pressed(:char('t')) { state.prefers_timeline = not state.prefers_timeline }
+  if ui.is_pressed(:char('v')) { state.switch_listing(panels) }
   if ui.is_pressed(:char('p')) { state.play_or_pause() }
   if ui.is_pressed(:char(',')) { state.step_write(-1) }
   if ui.is_pressed(:char('.')) { state.step_write(1) }
@@ -123,7 +130,7 @@ fn handle_keys(edit state: App, has_room_for_both: Bool, look_or_save: fn(edit A
   if replace_offer.is_accepted(state.file) { look_or_save(edit state, :replace) }
 }
 
-fn status_line(state: App, has_room_for_both: Bool) {
+fn status_line(state: App, panels: Panels) {
   if state.finding is some(finding) { ui.text(" {improve_view.describe(finding)}", style: strong) }
   if not state.warning.is_empty() { ui.text(" {state.warning}", style: alarm) }
   if state.finding is not none or not state.warning.is_empty() { return }
@@ -134,9 +141,10 @@ fn status_line(state: App, has_room_for_both: Bool) {
     ("Tab", "route"),
   ]
 
-  if not has_room_for_both {
-    covered = if state.shows_responses { "responses" } else { "delays" }
-    hints.push(("t", if state.shows_timeline { covered } else { "timeline" }))
+  match panels {
+    :list_alone(_) => hints.push(("t", "timeline"))
+    :timeline_alone(covered) => hints.push(("t", covered.name))
+    :both(_) => {}
   }
 
   hints.extend([("u", "undo"), ("s", "save"), ("q", "quit")])
@@ -145,7 +153,7 @@ fn status_line(state: App, has_room_for_both: Bool) {
 
 // The status line is full, and at 20 rows the lanes can't spare another. So these are drawn over
 // the border that's below a panel's last element.
-fn border_hints(state: App, has_room_for_both: Bool) {
-  other = if state.are_responses_in_view(has_room_for_both) { "delays" } else { "responses" }
+fn border_hints(panels: Panels) {
+  other = panels.next_listing().name
   ui.overlay(:below, () => look.key_hints([("v", other), ("b", "budget"), ("f", "find order")]))
 }
