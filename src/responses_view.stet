@@ -4,20 +4,17 @@ import extra/tui { Run }
 import ./app { App }
 import ./budgets { Budget }
 import ./controller { Route, routes }
-import ./delays_view
 import ./look { alarm, faint, good, strong }
 import ./order { Order }
 import ./response
+import ./routes_view
 
 pub fn show(state: App, footer: fn()) {
-  ui.row(height: :fixed(routes.size + 2), () => {
-    delays_view.list_routes(state, "Response time in µs, and its change", response.time, footer)
+  routes_view.show(state, "Response time in µs, and its change", response.time, footer, () => {
     ui.panel("Budget in µs", width: :fill, () => {
       for index, route in routes { budget_row(state.order, route, state.budgets[index]) }
     })
   })
-
-  delays_view.show_backward_pair(state)
 }
 
 fn budget_row(order: Order, route: Route, budget: Budget?) {

@@ -1,0 +1,86 @@
+// The list of routes, with their times and changes, and the backward pair that's explained.
+import ./controller { Lane, Routine }
+import ./file_state { FileState }
+import ./samples { Move, orders_after }
+import ./sitting { Sitting, down, panel, single_spaced }
+
+// The text in that style on each row of the list of routes.
+fn listed_where(edit sitting: Sitting, has_style: fn(Style) -> Bool) -> List<Text> {
+  frame = sitting.frame()
+  top = frame.text().lines().find_where(line => line.contains("╭ Longest delay"))
+    else panic("there's no list")
+  frame.runs()[top + 1..top + 1 + routes.size].map(row => {
+    // The list is between the row's first two borders.
+    text =
+      row.map(run => if has_style(run.style) { run.text } else { "│".repeat(run.text.count("│")) })
+    single_spaced(text.join("").split_text("│").list()[1])
+  })
+}
+
+fn only_for_route(number: Int, text: Str) -> List<Text> {
+  List.filled_by(routes.size, index => if index + 1 == number { copy text } else { "" })
+}
+
+test "the traced route alone is underlined, a gain is green and a loss is red" {
+  var sitting = Sitting()
+  sitting.state.file = FileState(none)
+  _ = sitting.press(" " + down)
+  expect listed_where(edit sitting, style => style.underline)
+    == only_for_route(4, "Pedal → Throttle")
+  expect listed_where(edit sitting, style => style.color is :green) == only_for_route(4, "-9,080")
+
+  _ = sitting.press("su")
+  expect listed_where(edit sitting, style => style.color is :red) == only_for_route(4, "+9,080")
+
+  _ = sitting.press("1")
+  expect listed_where(edit sitting, style => style.underline) == only_for_route(1, "Crank → Spark")
+}
+
+test "for any order and route, just the right parts of the list are red, green and underlined" (
+  moves: List<Move>,
+  chosen: RouteIndex,
+) {
+  for order in orders_after(moves) {
+    var sitting = Sitting(order)
+    sitting.state.file = FileState(none)
+    rows = panel(sitting.press("{chosen + 1}"), "Longest delay")
+    expect listed_where(edit sitting, style => style.underline)
+      == only_for_route(chosen + 1, routes[chosen].title())
+
+    // Other tests check the signs.
+    expect listed_where(edit sitting, style => style.color is :green)
+      == rows.map(row => row.words().filter(word => word.starts_with("-")).join(""))
+    expect listed_where(edit sitting, style => style.color is :red) == rows.map(
+      row => row.words().filter(word => word.starts_with("+") or word == "overloaded").join("")
+    )
+  }
+}
+
+test "the pair that's explained is a backward one, and all of them are counted" (
+  moves: List<Move>,
+  selected: Routine,
+) {
+  for order in orders_after(moves) {
+    var explanations = List<Text>(), of_selected = List<Text>()
+    for lane in Lane.all {
+      routines = order.routines(lane)
+      for at, reader in routines {
+        for writer in routines[at + 1..].filter(later => reader.reads.has(later.writes)) {
+          explanation = "{reader.title} runs before {writer.title}, so it gets the "
+            + "{writer.writes.title} a whole cycle of {lane.period.with_commas()} µs late."
+          explanations.push(explanation)
+          if selected == reader or selected == writer { of_selected.push(explanation) }
+        }
+      }
+    }
+
+    var sitting = Sitting(order)
+    sitting.state.selected = selected
+    screen = sitting.press("").lines().map(line => single_spaced(line)).join(" ")
+    expect screen.contains("No backward pairs.") == explanations.is_empty()
+    if explanations.is_empty() { continue }
+
+    allowed = if of_selected.is_empty() { explanations } else { of_selected }
+    expect allowed.any(text => screen.contains(" of {explanations.size}: {text}"))
+  }
+}
