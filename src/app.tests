@@ -3,7 +3,7 @@
 import ./budgets { Budget }
 import ./clearing
 import ./response
-import ./samples
+import ./samples { Lanes, lanes_of }
 import ./schedule
 import ./search
 import ./sitting { Sitting, down, left, right, up }
@@ -28,8 +28,6 @@ table Typed | digits: Str | budget: Budget? {
 
 type Look = next_route | timeline | responses | play | later_write
 
-type Lanes = [List<Routine>; 3]
-
 data Model {
   lanes: Lanes,
   budgets: Budgets = [none; 8],
@@ -40,10 +38,6 @@ data Model {
 }
 
 fn Model.is_saved(self) -> Bool { (@lanes, @budgets) == @saved }
-
-fn lanes_of(order: Order) -> Lanes {
-  [copy order.routines(:fast), copy order.routines(:medium), copy order.routines(:slow)]
-}
 
 fn Model.arrow(edit self, direction: Direction) {
   lane = @lanes.find_where(routines => routines.has(@selected)) else panic("it's in no lane")

@@ -2,7 +2,8 @@ import ./backward
 import ./controller { Lane }
 import ./samples { Move, order_with, orders_after }
 
-// Goes through a refilled lane a place at a time, by the ticket's words.
+// Goes through a refilled lane a place at a time. Each has to go to the earliest routine that reads
+// nothing from one that's still waiting for a place.
 fn expect_refilled(before: [Routine], after: [Routine]) {
   expect after.size == before.size
   for place, routine in after {

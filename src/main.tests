@@ -7,7 +7,7 @@ import ./budgets { Budgets, no_budgets }
 import ./order { Order }
 import ./plan { Plan }
 import ./report
-import ./samples { Move, file_of, order_with, orders_after }
+import ./samples { Move, file_of, order_with, orders_after, without_spaces }
 import ./sitting { down, up }
 
 with Env = FakeEnv.new(),
@@ -190,10 +190,8 @@ fn spoiled_files(order: Order, budgets: Budgets = no_budgets) -> List<Text> {
     files.push([lines[..at].join("\n"), spoiled, lines[at + 1..].join("\n")].join("\n"))
   }
 
-  files.filter(file => without_spaces(file.bytes) != without_spaces(saved.bytes))
+  files.filter(file => without_spaces(file) != without_spaces(saved))
 }
-
-fn without_spaces(text: [u8]) -> List<u8> { text.filter(byte => not byte.is_space()) }
 
 fn expect_to_be_out_of_date(file: Str) {
   io.save("lanes.json", file)

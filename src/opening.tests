@@ -4,7 +4,7 @@ import server/scenarios { main_host, read_file, run_command, write_file }
 import ./main
 import ./order { Order }
 import ./running { built_in_file, mend_the_pair, press, quit, start, title }
-import ./samples { budgets_of, file_of, mended_order }
+import ./samples { budgets_of, file_of, mended_order, without_spaces }
 import ./sitting { down, left }
 
 test "a file whose order was edited has its figures mended by one s" with scenarios {
@@ -74,7 +74,7 @@ test "one wrong figure is out of date until a save succeeds" with scenarios {
 
 test "spacing, the order of fields and trailing zeros don't put a file out of date" with scenarios {
   scenarios.run(main.main, autostart: false, () => {
-    one_line = built_in_file().words().list().join("").replace("49.500", "49.5")
+    one_line = without_spaces(built_in_file()).replace("49.500", "49.5")
     reordered = one_line.replace(
       `"load_percent":49.5,"is_overloaded":false`,
       `"is_overloaded":false,"load_percent":49.5`,

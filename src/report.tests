@@ -1,6 +1,7 @@
 import ./order { Misplaced }
 import ./samples {
-  Aims, Move, budgets_aimed_at, budgets_of, file_of, order_after, order_with, workable_order_after,
+  Aims, Move, budgets_aimed_at, budgets_of, file_of, order_after, order_with, without_spaces,
+  workable_order_after,
 }
 
 test "a lane is saved with its order, load, backward pairs and delays" {
@@ -9,7 +10,7 @@ test "a lane is saved with its order, load, backward pairs and delays" {
     + `"load_percent":17.550,"is_overloaded":false,"ends_us":3735,`
     + `"backward_pairs":[{"writer":"torque_demand","reader":"throttle_drive"}],`
     + `"delays":[{"sensor":"pedal","output":"throttle","longest_us":10445,"response_us":20445}]}`
-  expect file_of(Order.initial()).words().list().join("").contains(expected)
+  expect without_spaces(file_of(Order.initial())).contains(expected)
 }
 
 test "an overloaded lane is saved as one, with no delays" {
@@ -78,7 +79,7 @@ test "a response time that's left out is out of date, even if it would be null" 
     (Order.initial(), `,"response_us":20445`),
     (order_with([:heat_model, :fan_control], []), `,"response_us":null`),
   )
-  saved = file_of(order).words().list().join("")
+  saved = without_spaces(file_of(order))
   expect is_up_to_date(saved, Plan { order })
   expect decode(saved.replace(field, "")) == Plan { order }
   expect not is_up_to_date(saved.replace(field, ""), Plan { order })
@@ -99,7 +100,7 @@ const crank_budget = `{"sensor":"crank","output":"spark","budget_us":1410,"is_me
 
 test "budgets are saved in route order, each with whether it's met" {
   saved = file_of(Order.initial(), budgets_of([(4, 12_000), (1, 1_410)]))
-  expect saved.words().list().join("").ends_with(`"budgets":[` + "{crank_budget},{pedal_budget}]\}")
+  expect without_spaces(saved).ends_with(`"budgets":[` + "{crank_budget},{pedal_budget}]\}")
   expect file_of(Order.initial()).contains(`"budgets": []`)
 }
 

@@ -2,19 +2,8 @@ import extra/tui { Color }
 import ./file_state { FileState }
 import ./plan { Plan }
 import ./processor
-import ./samples {
-  Aims, Move, budgets_aimed_at, budgets_of, extreme_orders, order_with, orders_after,
-}
-import ./sitting { Sitting, down, left, panel, single_spaced }
-
-// What follows each route's title in the table.
-fn figures(screen: Str) -> List<Text> {
-  rows = panel(screen, "Response time")
-  List.filled_by(routes.size, index => {
-    title = "{index + 1} {routes[index].title()}"
-    single_spaced((rows[index].strip_prefix(title) else panic("it isn't listed")).replace("▼", ""))
-  })
-}
+import ./samples { Aims, Move, budgets_aimed_at, budgets_of, order_with, orders_after }
+import ./sitting { Sitting, down, left, listed_figures, panel, single_spaced }
 
 fn text_in(edit sitting: Sitting, color: Color) -> List<Text> {
   runs = sitting.frame().runs().flat_map(row => row.filter(run => run.style.color == color))
@@ -24,13 +13,13 @@ fn text_in(edit sitting: Sitting, color: Color) -> List<Text> {
 test "v shows the response times in place of the delays, each with its change" {
   var sitting = Sitting(size: (80, each(20, 24, 36)))
   screen = sitting.press("v")
-  expect figures(screen)
+  expect listed_figures(screen, "Response time")
     == ["1,410", "13,495", "1,295", "20,445", "12,635", "110,760", "117,825", "110,025"]
   expect not screen.contains("Longest delay") and screen.contains("Backward pair 1 of 1")
 
-  expect figures(sitting.press(" " + down))[3] == "11,365 -9,080"
+  expect listed_figures(sitting.press(" " + down), "Response time")[3] == "11,365 -9,080"
   expect text_in(edit sitting, :green).has("-9,080")
-  expect figures(sitting.press("su"))[3] == "20,445 +9,080"
+  expect listed_figures(sitting.press("su"), "Response time")[3] == "20,445 +9,080"
   expect text_in(edit sitting, :red).has("+9,080")
 
   hidden = sitting.press("v")
@@ -60,32 +49,6 @@ test "every view has the hints on its border, once" {
   screen = sitting.press(each("", "t", "v", "vt"))
   hint = if screen.contains("Response time") { "╰ v delays " } else { "╰ v responses " }
   expect screen.count("{hint} b budget  f find order ") == 1 and screen.contains("q quit")
-}
-
-fn expect_times_and_changes(order: Order, saved: Order) {
-  var sitting = Sitting(saved, (80, 20))
-  sitting.state.order = order
-  expected = routes.map(route => match (response.time(order, route), response.time(saved, route)) {
-    (none, _) => "overloaded"
-    (some(now), some(was)) if now > was => "{now.with_commas()} +{(now - was).with_commas()}"
-    (some(now), some(was)) if now < was => "{now.with_commas()} -{(was - now).with_commas()}"
-    (some(now), _) => now.with_commas()
-  })
-
-  expect figures(sitting.press("v")) == expected
-}
-
-test "any order's table has each route's own response time and change" (
-  moves: List<Move>,
-  saved_moves: List<Move>,
-) {
-  for order in orders_after(moves) {
-    for saved in orders_after(saved_moves) { expect_times_and_changes(order, saved) }
-  }
-}
-
-test "the extreme orders' response times are shown in full" {
-  expect_times_and_changes(each(extreme_orders()), each(extreme_orders()))
 }
 
 fn budget_rows(screen: Str) -> List<Text> {

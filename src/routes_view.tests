@@ -1,8 +1,49 @@
 // The list of routes, with their times and changes, and the backward pair that's explained.
 import ./controller { Lane, Routine }
 import ./file_state { FileState }
-import ./samples { Move, orders_after }
-import ./sitting { Sitting, down, panel, single_spaced }
+import ./plan { Plan }
+import ./response
+import ./samples { Move, extreme_orders, orders_after }
+import ./sitting { Sitting, down, listed_figures, panel, single_spaced }
+import ./tracing
+
+fn figures_for(time: Int?, saved_time: Int?) -> Text {
+  match (time, saved_time) {
+    (none, _) => "overloaded"
+    (some(now), some(was)) if now > was => "{now.with_commas()} +{(now - was).with_commas()}"
+    (some(now), some(was)) if now < was => "{now.with_commas()} -{(was - now).with_commas()}"
+    (some(now), _) => now.with_commas()
+  }
+}
+
+// Checks the list of delays, and then the list of response times on the smallest screen.
+fn expect_times_and_changes(order: Order, saved: Order?) {
+  var sitting = Sitting(order)
+  sitting.state.file = FileState(saved.map(earlier => Plan { order: earlier }))
+  baseline = saved else Order.initial()
+  expect listed_figures(sitting.press(""), "Longest delay")
+    == routes.map(route => figures_for(tracing.delay(order, route), tracing.delay(baseline, route)))
+
+  sitting.session.resize((80, 20))
+  expect listed_figures(sitting.press("v"), "Response time")
+    == routes.map(route => figures_for(response.time(order, route), response.time(baseline, route)))
+}
+
+test "any order's times are listed with their changes from the saved order, or the built-in one" (
+  moves: List<Move>,
+  saved_moves: List<Move>,
+) {
+  set_time_limit(120s)
+  saved_orders = orders_after(saved_moves)
+  for order in orders_after(moves) {
+    expect_times_and_changes(order, none)
+    for saved in saved_orders { expect_times_and_changes(order, saved) }
+  }
+}
+
+test "the extreme orders' times and changes are shown in full" {
+  expect_times_and_changes(each(extreme_orders()), each(extreme_orders()))
+}
 
 // The text in that style on each row of the list of routes.
 fn listed_where(edit sitting: Sitting, has_style: fn(Style) -> Bool) -> List<Text> {

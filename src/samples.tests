@@ -83,10 +83,19 @@ pub fn extreme_orders() -> List<Order> {
   ]
 }
 
+// An order as three plain lists, for the models.
+pub type Lanes = [List<Routine>; 3]
+
+pub fn lanes_of(order: Order) -> Lanes {
+  [copy order.routines(:fast), copy order.routines(:medium), copy order.routines(:slow)]
+}
+
 // What a save of that order writes.
 pub fn file_of(order: Order, budgets: Budgets = no_budgets) -> Text {
   report.encode(Plan { order, budgets })
 }
+
+pub fn without_spaces(file: Str) -> Text { file.words().list().join("") }
 
 // Takes each route by the number that it has on the screen.
 pub fn budgets_of(numbered: [(Int, Budget)]) -> Budgets {

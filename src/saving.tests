@@ -3,7 +3,7 @@ import server/scenarios { HostProcess, main_host, read_file, write_file }
 import ./main
 import ./order { Order }
 import ./running { mend_the_pair, press, quit, screen, start, title }
-import ./samples { budgets_of, file_of, mended_order }
+import ./samples { budgets_of, file_of, mended_order, without_spaces }
 
 test "an order that's saved is there at the next start" with scenarios {
   scenarios.run(main.main, autostart: false, () => {
@@ -89,7 +89,7 @@ test "a budget is saved and reopened, and one that's edited by hand is honored" 
     press(first, "s", "· saved")
     quit(first)
     saved = read_file("lanes.json") else panic("it was saved")
-    packed = saved.words().list().join("")
+    packed = without_spaces(saved)
     expect packed.contains(`"output":"throttle","longest_us":10445,"response_us":20445}`)
     expect packed.contains(
       `"budgets":[{"sensor":"pedal","output":"throttle","budget_us":12000,"is_met":false}]`

@@ -1,12 +1,7 @@
+// Compares the search with a slow model, which tries every move on three plain lists. The model is
+// written from the rules in README.md and NOTES.md, and shares no code with the search.
 import ./improve
-import ./samples { Aims, budgets_aimed_at, budgets_of, workable_order_after }
-
-// The model works on plain lists, and is written from the ticket's words.
-type Lanes = [List<Routine>; 3]
-
-fn lanes_of(order: Order) -> Lanes {
-  [copy order.routines(:fast), copy order.routines(:medium), copy order.routines(:slow)]
-}
+import ./samples { Aims, Lanes, budgets_aimed_at, budgets_of, lanes_of, workable_order_after }
 
 fn one_move_from(lanes: Lanes) -> List<Lanes> {
   var found = List<Lanes>()

@@ -2,6 +2,7 @@
 import extra/term_ui as ui
 import extra/tui { Frame }
 import ./app { App, Request }
+import ./controller { routes }
 import ./file_state { FileState }
 import ./order { Order }
 import ./plan { Plan }
@@ -68,3 +69,12 @@ pub fn panel(screen: Str, title: Str) -> List<Text> {
 pub fn single_spaced(line: Str) -> Text { line.words().list().join(" ") }
 
 pub fn last_line(screen: Str) -> Text { (screen.lines().last() else panic("it's blank")).trim() }
+
+// What follows each route's title in the list that has this title, with single spaces.
+pub fn listed_figures(screen: Str, list_title: Str) -> List<Text> {
+  rows = panel(screen, list_title)
+  List.filled_by(routes.size, index => {
+    title = "{index + 1} {routes[index].title()}"
+    single_spaced((rows[index].strip_prefix(title) else panic("it isn't listed")).replace("▼", ""))
+  })
+}

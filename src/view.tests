@@ -1,10 +1,8 @@
 import ./controller
-import ./file_state { FileState }
 import ./order { Order }
-import ./plan { Plan }
 import ./samples { Move, order_after, order_with, orders_after, workable_order_after }
 import ./schedule
-import ./sitting { Sitting, budget_keys, down, left, right, up }
+import ./sitting { Sitting, budget_keys, down, left, listed_figures, right, up }
 import ./tracing
 
 test "each lane shows its load and when it ends" {
@@ -46,7 +44,7 @@ test "Enter grabs and drops, as Space does" {
   expect sitting.state.order.routines(:medium)
     == [:pedal_filter, :torque_demand, :throttle_drive, :air_model, :fuel_dose]
   expect sitting.selection().contains("Air model") and not screen.contains("»")
-  expect figures_for(screen, "Pedal → Throttle") == "1,365 -9,080"
+  expect listed_figures(screen, "Longest delay")[3] == "1,365 -9,080"
 }
 
 test "a routine can be moved into an empty lane" {
@@ -111,25 +109,18 @@ test "each overloaded lane of any order is marked in its own panel" (moves: List
   }
 }
 
-// The part of the screen's line that follows a route's title in the list, with single spaces.
-fn figures_for(screen: Str, title: Str) -> Text {
-  line = screen.lines().first_where(each => each.contains(title) and each.starts_with("│"))
-  (_, some(rest)) = (line else panic("it isn't listed")).cut_text(title) else panic("it was found")
-  rest.cut_text("│").0.replace("▼", "").words().list().join(" ")
-}
-
 test "a move shows each delay with its change" {
   var sitting = Sitting()
-  expect figures_for(sitting.press(""), "Pedal → Throttle") == "10,445"
+  expect listed_figures(sitting.press(""), "Longest delay")[3] == "10,445"
 
   screen = sitting.press(" " + down)
-  expect figures_for(screen, "Pedal → Throttle") == "1,365 -9,080"
-  expect figures_for(screen, "Crank → Spark") == "410"
+  expect listed_figures(screen, "Longest delay")[3] == "1,365 -9,080"
+  expect listed_figures(screen, "Longest delay")[0] == "410"
 
   // With the pedal filter last in the lane, its value is a cycle late, where the torque target was.
-  expect figures_for(sitting.press(" " + up + up + " " + down.repeat(4)), "Pedal → Throttle")
+  expect listed_figures(sitting.press(" " + up + up + " " + down.repeat(4)), "Longest delay")[3]
     == "8,125 -2,320"
-  expect figures_for(sitting.press(right), "Pedal → Throttle").contains(" +")
+  expect listed_figures(sitting.press(right), "Longest delay")[3].contains(" +")
 }
 
 test "the chosen route's delay is broken down into waits and runs" {
@@ -151,45 +142,13 @@ test "Tab, Shift-Tab and the digits choose a route" {
 test "any order's list shows each route's own delay, or that it has none" (moves: List<Move>) {
   for order in orders_after(moves) {
     var sitting = Sitting(order)
-    screen = sitting.press("")
-    for route in routes {
+    figures = listed_figures(sitting.press(""), "Longest delay")
+    for index, route in routes {
       delay = tracing.delay(order, route)
       expected = if delay is some(time) { time.with_commas() } else { "overloaded" }
-      expect figures_for(screen, route.title()) == expected
+      expect figures[index] == expected
     }
   }
-}
-
-fn expect_changes(order: Order, saved: Order?) {
-  var sitting = Sitting(order)
-  sitting.state.file = FileState(saved.map(earlier => Plan { order: earlier }))
-  screen = sitting.press("")
-  for route in routes {
-    before = tracing.delay(saved else Order.initial(), route)
-    expected = match (tracing.delay(order, route), before) {
-      (none, _) => "overloaded"
-      (some(now), some(was)) if now > was => "{now.with_commas()} +{(now - was).with_commas()}"
-      (some(now), some(was)) if now < was => "{now.with_commas()} -{(was - now).with_commas()}"
-      (some(now), _) => now.with_commas()
-    }
-
-    expect figures_for(screen, route.title()) == expected
-  }
-}
-
-test "any order's changes are from the saved order, or else from the built-in one" (
-  moves: List<Move>,
-  saved_moves: List<Move>,
-) {
-  saved_orders = orders_after(saved_moves)
-  for order in orders_after(moves) {
-    expect_changes(order, none)
-    for saved in saved_orders { expect_changes(order, saved) }
-  }
-}
-
-test "the changes between the extreme orders are shown in full" {
-  expect_changes(each(samples.extreme_orders()), each(samples.extreme_orders()))
 }
 
 test "a backward pair is marked and explained until it's mended" {
@@ -218,9 +177,10 @@ test "of several backward pairs, the selected routine's is explained, or else th
 
 test "changes are counted from the last save" {
   var sitting = Sitting()
-  expect figures_for(sitting.press(" " + down + "s"), "Pedal → Throttle") == "1,365"
+  expect listed_figures(sitting.press(" " + down + "s"), "Longest delay")[3] == "1,365"
   screen = sitting.press("u")
-  expect figures_for(screen, "Pedal → Throttle") == "10,445 +9,080" and screen.contains("· changed")
+  expect listed_figures(screen, "Longest delay")[3] == "10,445 +9,080"
+    and screen.contains("· changed")
 }
 
 test "the timeline shows the lanes taking turns, and a backward pair's long wait" {
