@@ -1,12 +1,76 @@
-// Presses keys on the real screen, and compares what they do with three plain lists and the
-// budgets.
+// Selecting, moving and undoing, by keys on the real screen. After some examples, any keys are
+// compared with a model that has three plain lists and the budgets.
 import ./budgets { Budget }
 import ./clearing
 import ./response
-import ./samples { Lanes, lanes_of }
+import ./samples { Lanes, lanes_of, order_with }
 import ./schedule
 import ./search
-import ./sitting { Sitting, down, left, right, up }
+import ./sitting { Sitting, budget_keys, down, left, listed_figures, right, up }
+
+test "the selection stops at the edges, and skips an empty lane" {
+  var sitting = Sitting(order_with([:crank_decode], []))
+  _ = sitting.press(left + left + up + down)
+  expect sitting.state.selected == :crank_decode
+  _ = sitting.press(right + right)
+  expect sitting.state.selected == :knock_detect
+}
+
+test "a routine that's grabbed moves with the arrows until it's dropped" {
+  var sitting = Sitting()
+  _ = sitting.press(" " + right + up + up + " " + down)
+  expect sitting.state.order.routines(:slow)
+    == [:throttle_drive, :lambda_control, :heat_model, :fan_control]
+  expect sitting.state.selected == :lambda_control
+}
+
+test "Enter grabs and drops, as Space does" {
+  var sitting = Sitting()
+  screen = sitting.press("\r" + down + "\r" + down)
+  expect sitting.state.order.routines(:medium)
+    == [:pedal_filter, :torque_demand, :throttle_drive, :air_model, :fuel_dose]
+  expect sitting.selection().contains("Air model") and not screen.contains("»")
+  expect listed_figures(screen, "Longest delay")[3] == "1,365 -9,080"
+}
+
+test "a routine can be moved into an empty lane" {
+  var sitting = Sitting(order_with([], []))
+  _ = sitting.press(" " + left)
+  expect sitting.state.order.routines(:medium) == [:throttle_drive]
+}
+
+test "u takes back one move at a time, and a move that went nowhere doesn't count" {
+  var sitting = Sitting()
+  _ = sitting.press(" " + left + left + up + up + " " + right + "u")
+  expect sitting.state.order.routines(:fast)[1] == :throttle_drive
+  expect sitting.state.selected == :throttle_drive
+  _ = sitting.press("u")
+  expect sitting.state.order == Order.initial()
+  _ = sitting.press("u")
+  expect sitting.state.order == Order.initial()
+}
+
+test "undoing another routine's move drops the one that's held" {
+  var sitting = Sitting()
+  expect sitting.press(" " + down + " " + right + " ").contains("» Fan control")
+  undone = sitting.press("u")
+  expect sitting.state.order == Order.initial() and sitting.state.selected == :throttle_drive
+
+  _ = sitting.press(left)
+  expect sitting.state.order == Order.initial() and sitting.state.selected == :knock_detect
+  expect not undone.contains("»")
+  _ = sitting.press("q")
+  expect sitting.session.has_quit()
+}
+
+test "undoing the held routine's own move, a budget or an f leaves it held" {
+  var sitting = Sitting()
+  expect sitting.press(" " + down + down + "u").contains("» Throttle drive")
+  expect sitting.state.order.routines(:medium)[2] == :throttle_drive
+  _ = sitting.press(up)
+  expect sitting.state.order == Order.initial()
+  expect sitting.press(each(budget_keys(8, 30_000), "f") + "u").contains("»▼Throttle drive")
+}
 
 type Press =
   | arrow(Direction)

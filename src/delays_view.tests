@@ -1,9 +1,44 @@
-// Compares the delays and their breakdowns on the screen with the processor model.
+// The delays and their breakdown: some examples, and then comparisons with the processor model.
 import ./controller { routes }
 import ./order { Order }
 import ./processor { Trail }
 import ./samples { Move, extreme_orders, orders_after }
-import ./sitting { Sitting, panel, single_spaced }
+import ./sitting { Sitting, down, listed_figures, panel, right, single_spaced, up }
+
+test "a move shows each delay with its change" {
+  var sitting = Sitting()
+  expect listed_figures(sitting.press(""), "Longest delay")[3] == "10,445"
+
+  screen = sitting.press(" " + down)
+  expect listed_figures(screen, "Longest delay")[3] == "1,365 -9,080"
+  expect listed_figures(screen, "Longest delay")[0] == "410"
+
+  // With the pedal filter last in the lane, its value is a cycle late, where the torque target was.
+  expect listed_figures(sitting.press(" " + up + up + " " + down.repeat(4)), "Longest delay")[3]
+    == "8,125 -2,320"
+  expect listed_figures(sitting.press(right), "Longest delay")[3].contains(" +")
+}
+
+test "the chosen route's delay is broken down into waits and runs" {
+  var sitting = Sitting()
+  screen = sitting.press("")
+  expect screen.contains("Pedal filter    10 ms           180")
+  expect screen.contains("Torque demand   10 ms    265    920")
+  expect screen.contains("Throttle drive  10 ms  8,815    265")
+  expect screen.contains("The reading is 10,445 µs old.")
+}
+
+test "any order's list shows each route's own delay, or that it has none" (moves: List<Move>) {
+  for order in orders_after(moves) {
+    var sitting = Sitting(order)
+    figures = listed_figures(sitting.press(""), "Longest delay")
+    for index, route in routes {
+      delay = tracing.delay(order, route)
+      expected = if delay is some(time) { time.with_commas() } else { "overloaded" }
+      expect figures[index] == expected
+    }
+  }
+}
 
 // The rows that a breakdown of this trail would have.
 fn rows_for(order: Order, trail: Trail) -> List<Text> {

@@ -1,7 +1,47 @@
-// Compares the lanes' panels with the order and the processor model.
+// The lanes' panels: some examples, and then comparisons with the order and the processor model.
 import ./processor
-import ./samples { Move, extreme_orders, orders_after }
-import ./sitting { Sitting, panel, single_spaced }
+import ./samples { Move, extreme_orders, order_with, orders_after }
+import ./sitting { Sitting, down, left, panel, single_spaced }
+
+test "each lane shows its load and when it ends" {
+  var sitting = Sitting()
+  screen = sitting.press("")
+  for text in ["1 ms · load 49.5%", "10 ms · load 17.55%", "100 ms · load 4.77%", "ends 3,735 µs"] {
+    expect screen.contains(text)
+  }
+
+  expect not screen.contains("OVERLOADED")
+}
+
+test "the arrows select a routine, and its inputs and output are shown" {
+  var sitting = Sitting()
+  screen = sitting.press(down + left)
+  expect screen.contains("Spark timing reads engine speed, knock level and writes the Spark output")
+  expect sitting.selection().contains("Spark timing") and sitting.state.order == Order.initial()
+}
+
+test "a long lane scrolls to the selection" {
+  var sitting = Sitting(order_with([], []), (80, 24))
+  expect sitting.press(down.repeat(9)).contains("↑│")
+  expect sitting.selection().contains("Fan control")
+}
+
+test "an overloaded lane is marked, and so are the lanes that it starves" {
+  var sitting = Sitting()
+  screen = sitting.press(down + down + " " + left)
+  expect screen.contains("1 ms · load 100%") and screen.count("OVERLOADED") == 3
+  expect not sitting.press("u").contains("OVERLOADED")
+}
+
+test "each overloaded lane of any order is marked in its own panel" (moves: List<Move>) {
+  for order in orders_after(moves) {
+    var sitting = Sitting(order)
+    gauges = sitting.press("").lines()[2].split_text("││").list()
+    for lane in Lane.all {
+      expect gauges[Int(lane)].contains("OVERLOADED") == schedule.is_overloaded(order, lane)
+    }
+  }
+}
 
 // This is tall enough for all the routines to be seen in one lane.
 const tall_screen = (80, 48)

@@ -2,7 +2,7 @@ import extra/tui { Color }
 import ./file_state { FileState }
 import ./plan { Plan }
 import ./processor
-import ./samples { Aims, Move, budgets_aimed_at, budgets_of, order_with, orders_after }
+import ./samples { Aims, Move, budgets_aimed_at, budgets_of, orders_after }
 import ./sitting { Sitting, down, left, listed_figures, panel, single_spaced }
 
 fn text_in(edit sitting: Sitting, color: Color) -> List<Text> {
@@ -24,31 +24,6 @@ test "v shows the response times in place of the delays, each with its change" {
 
   hidden = sitting.press("v")
   expect hidden.contains("Longest delay") and not hidden.contains("Response time")
-}
-
-test "v works from the timeline, and t goes back to what the timeline covered" {
-  var sitting = Sitting()
-  expect sitting.press("tv").contains("Response time")
-  expect sitting.press("t").contains("t responses")
-  expect sitting.press("t").contains("Response time")
-  expect sitting.press("pv").contains("Response time")
-  expect sitting.press("v").contains("Longest delay")
-}
-
-test "on a tall screen, v leaves the timeline where it is" {
-  var sitting = Sitting(size: (80, 36))
-  for title in ["Response time", "Longest delay"] {
-    screen = sitting.press("pv")
-    expect screen.contains(title) and screen.contains("on the timeline")
-  }
-}
-
-test "every view has the hints on its border, once" {
-  order = each(Order.initial(), order_with([:heat_model], []))
-  var sitting = Sitting(order, each((80, 20), (80, 35), (80, 36), (200, 60)))
-  screen = sitting.press(each("", "t", "v", "vt"))
-  hint = if screen.contains("Response time") { "╰ v delays " } else { "╰ v responses " }
-  expect screen.count("{hint} b budget  f find order ") == 1 and screen.contains("q quit")
 }
 
 fn budget_rows(screen: Str) -> List<Text> {

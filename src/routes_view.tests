@@ -3,9 +3,17 @@ import ./controller { Lane, Routine }
 import ./file_state { FileState }
 import ./plan { Plan }
 import ./response
-import ./samples { Move, extreme_orders, orders_after }
-import ./sitting { Sitting, down, listed_figures, panel, single_spaced }
+import ./samples { Move, extreme_orders, order_with, orders_after }
+import ./sitting { Sitting, down, left, listed_figures, panel, right, single_spaced }
 import ./tracing
+
+test "changes are counted from the last save" {
+  var sitting = Sitting()
+  expect listed_figures(sitting.press(" " + down + "s"), "Longest delay")[3] == "1,365"
+  screen = sitting.press("u")
+  expect listed_figures(screen, "Longest delay")[3] == "10,445 +9,080"
+    and screen.contains("· changed")
+}
 
 fn figures_for(time: Int?, saved_time: Int?) -> Text {
   match (time, saved_time) {
@@ -95,6 +103,30 @@ test "for any order and route, just the right parts of the list are red, green a
       row => row.words().filter(word => word.starts_with("+") or word == "overloaded").join("")
     )
   }
+}
+
+test "a backward pair is marked and explained until it's mended" {
+  var sitting = Sitting()
+  screen = sitting.press("")
+  expect screen.contains("▼Throttle drive     265") and screen.contains("▲Torque demand")
+  expect screen.contains("Pedal → Throttle   ▼") and screen.contains("▼Throttle drive  10 ms")
+  expect screen.contains("Backward pair 1 of 1: Throttle drive runs before Torque demand,")
+  expect screen.contains("so it gets the torque target a whole cycle of 10,000 µs late.")
+
+  mended = sitting.press(" " + down)
+  expect mended.contains("No backward pairs.") and not mended.contains("▼")
+}
+
+test "of several backward pairs, the selected routine's is explained, or else the route's" {
+  fast: List<Routine> = [:spark_timing, :crank_decode, :knock_detect]
+  var sitting = Sitting(order_with(fast, [:throttle_drive, :torque_demand, :pedal_filter]))
+  screen = sitting.press("")
+  expect screen.contains("Throttle drive runs before Torque demand")
+  expect screen.contains("◆Torque demand")
+
+  expect sitting.press(left + down + down).contains("Spark timing runs before Knock detect")
+  expect sitting.press(right + right + down.repeat(5) + "1")
+    .contains("Spark timing runs before Crank decode")
 }
 
 test "the pair that's explained is a backward one, and all of them are counted" (

@@ -1,8 +1,68 @@
-// Compares every cell of the timeline with what the processor model did in that column's time.
+// The timeline and its playback. After some examples, every cell is compared with what the
+// processor model did in that column's time.
 import ./controller { Route, RouteIndex, routes }
 import ./processor { Execution, Recording, Trail }
-import ./samples { Move, extreme_orders, orders_after }
-import ./sitting { Sitting, panel }
+import ./samples { Move, extreme_orders, order_with, orders_after }
+import ./sitting { Sitting, down, panel }
+
+test "the timeline shows the lanes taking turns, and a backward pair's long wait" {
+  var sitting = Sitting()
+  expect sitting.press("t").contains("""
+    │ 1 ms lane      ██▄  ██▄  ██▄  ██▄  ██▄  ██▄  ██▄  ██▄  ██▄  ██▄  ██▄  ██▄  ██│
+    │ 10 ms lane       ▅██  ▅██  ▅██  ▅▆                                 ▅██  ▅██  │
+    │ 100 ms lane                                                                  │
+    │ Pedal filter     ██╮                                               ░░        │
+    │ Torque demand      ██████═══════════════════════════════════════════╗░░░░░░  │
+    │ Throttle drive    ░░                                                ██       │
+    """)
+  expect sitting.press("").contains("▏90 ms    ▏92 ms")
+  expect sitting.press("").contains("Read at 90,495 µs, and 10,445 µs old at the output, which is")
+  expect sitting.press("t").contains("Longest delay")
+}
+
+test "the timeline steps through the output's writes, and a move goes back to the slowest" {
+  var sitting = Sitting()
+  expect sitting.press("5.").contains("2,635 µs old at the output.")
+  expect sitting.press(",,").contains("10,635 µs old at the output.")
+  expect sitting.press(" " + down).contains("11,635 µs old at the output, which is the longest.")
+}
+
+test "the chosen write stays through a budget and its undo, and f goes back to the slowest" {
+  var sitting = Sitting()
+  for keys in ["5.", "b20000\r", "u"] {
+    expect sitting.press(keys).contains("Read at 1,860 µs, and 2,635 µs old at the output.")
+  }
+
+  expect sitting.press("f")
+    .contains("Read at 91,860 µs, and 11,635 µs old at the output, which is the longest.")
+}
+
+test "the timeline has no journey through an overloaded lane" {
+  var sitting = Sitting(order_with([:heat_model], []))
+  expect sitting.press("t.").contains("passes through an overloaded lane")
+}
+
+test "p plays a reading through to the output, and pauses it" {
+  var sitting = Sitting()
+  expect sitting.press("p").contains("0 µs old: Pedal filter is working out pedal travel.")
+  expect sitting.wait(1500ms).contains("180 µs old: the pedal travel waits for Torque demand.")
+  expect sitting.wait(3s).contains("1,365 µs old: Throttle drive has already run, so it waits")
+
+  paused = sitting.press("p")
+  expect paused.contains("●") and sitting.wait(2s) == paused
+
+  _ = sitting.press("p")
+  expect sitting.wait(3s).contains("10,445 µs old at the output")
+  expect sitting.state.playback is :stopped
+}
+
+test "a move, another route or another write stops the playback" {
+  var sitting = Sitting()
+  _ = sitting.press("p")
+  _ = sitting.wait(1s)
+  expect not sitting.press(each(" " + down, "\t", ".")).contains("●")
+  expect sitting.state.playback is :stopped
+}
 
 // At 80 columns, the coarsest axis ends at 620 ms.
 const recording_length = 700_000
@@ -123,16 +183,6 @@ fn expect_playback(edit sitting: Sitting, order: Order, trail: Trail) {
   }
 
   expect sitting.press("").contains(summary_of(trail))
-}
-
-test "the chosen write stays through a budget and its undo, and f goes back to the slowest" {
-  var sitting = Sitting()
-  for keys in ["5.", "b20000\r", "u"] {
-    expect sitting.press(keys).contains("Read at 1,860 µs, and 2,635 µs old at the output.")
-  }
-
-  expect sitting.press("f")
-    .contains("Read at 91,860 µs, and 11,635 µs old at the output, which is the longest.")
 }
 
 // The output is written at most 100 times in a pattern, so this can go all the way round.

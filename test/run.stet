@@ -1,5 +1,5 @@
 // Types into the built program, PROGRAM, on a terminal of its own, and checks what it draws.
-// Whole screens are tested in src/view.tests.
+// Each panel is tested in full beside its own file, as in src/lanes_view.tests.
 import exec
 import io
 import net
