@@ -2,6 +2,7 @@
 // compared with a model that has three plain lists and the budgets.
 import ./budgets { Budget }
 import ./clearing
+import ./order { Move }
 import ./response
 import ./samples { Lanes, lanes_of, order_with }
 import ./schedule
@@ -187,7 +188,7 @@ table key_for(press: Press) -> Text {
 type Presses = List<Press> where it.size <= 64
 
 test "any keys select, move, budget, find, undo, save and quit as they do in a plain model" (
-  moves: List<samples.Move>,
+  moves: List<Move>,
   presses: Presses,
 ) {
   set_time_limit(120s)

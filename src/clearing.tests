@@ -1,6 +1,7 @@
 import ./backward
 import ./controller { Lane }
-import ./samples { Move, order_with, orders_after }
+import ./order { Move }
+import ./samples { order_with, orders_after }
 
 // Goes through a refilled lane a place at a time. Each has to go to the earliest routine that reads
 // nothing from one that's still waiting for a place.

@@ -1,8 +1,8 @@
 // The delays and their breakdown: some examples, and then comparisons with the processor model.
 import ./controller { routes }
-import ./order { Order }
+import ./order { Move, Order }
 import ./processor { Trail }
-import ./samples { Move, extreme_orders, orders_after }
+import ./samples { extreme_orders, orders_after }
 import ./sitting { Sitting, down, listed_figures, panel, right, single_spaced, up }
 
 test "a move shows each delay with its change" {

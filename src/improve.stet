@@ -4,9 +4,9 @@ import ./backward { Pair }
 import ./budgets { Budgets, keeps_met_budgets, missed_count }
 import ./clearing { Slowdown }
 import ./controller { Lane, RouteIndex, Routine }
-import ./order { Order }
+import ./order { Move, Order }
 import ./schedule
-import ./search { Move, is_workable, meets_all }
+import ./search { is_workable, meets_all }
 
 // What f does, or why it does nothing.
 pub type Finding =

@@ -213,7 +213,7 @@ fn words_for_clearing(count: Int, before: [Int], after: [Int]) -> Text {
 }
 
 test "f tells the truth about any order's pairs and times, keeps met budgets, and is undone by u" (
-  moves: List<samples.Move>,
+  moves: List<Move>,
   is_tight: [Bool; 8],
   selected: Routine,
   traced: RouteIndex,

@@ -1,6 +1,5 @@
 import ./controller { Routine, routes }
-import ./order { Place }
-import ./search { Move }
+import ./order { Move, Place }
 import ./sitting { Sitting, last_line }
 
 test "the longest thing that f could say fits on one line" {

@@ -1,6 +1,7 @@
 // The lanes' panels: some examples, and then comparisons with the order and the processor model.
+import ./order { Move }
 import ./processor
-import ./samples { Move, extreme_orders, order_with, orders_after }
+import ./samples { extreme_orders, order_with, orders_after }
 import ./sitting { Sitting, down, left, panel, single_spaced }
 
 test "each lane shows its load and when it ends" {

@@ -4,10 +4,10 @@ import sockets { FakeSignals }
 import system { FakeDisk, FakeEnv, FakeLog, FakeStdin, FakeStdout }
 import unix { FakeTerminal }
 import ./budgets { Budgets, no_budgets }
-import ./order { Order }
+import ./order { Move, Order }
 import ./plan { Plan }
 import ./report
-import ./samples { Move, file_of, order_with, orders_after, without_spaces }
+import ./samples { file_of, order_with, orders_after, without_spaces }
 import ./sitting { down, up }
 
 with Env = FakeEnv.new(),

@@ -67,7 +67,12 @@ proof fn is_not_repeated(order: Order, lane: Lane, earlier: Int, later: Int) {
   prove routines.count_of(routines[earlier]) <= 1 by { cases lane }
 }
 
-pub data Place { lane: Lane, position: Size }
+// A lane can hold every routine, and the last position is just past them all.
+pub type Position = Int where 0 <= it <= Routine.all.size
+
+pub data Place { lane: Lane, position: Position }
+
+pub data Move { routine: Routine, to: Place }
 
 pub fn Order.place(self, routine: Routine) -> Place {
   claim @routines(result.lane).get(result.position) == some(routine)

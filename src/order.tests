@@ -1,4 +1,4 @@
-import ./samples { Move, order_after }
+import ./samples { order_after }
 
 test "a routine moves within its lane" {
   var order = Order.initial()

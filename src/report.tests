@@ -1,6 +1,6 @@
-import ./order { Misplaced }
+import ./order { Misplaced, Move }
 import ./samples {
-  Aims, Move, budgets_aimed_at, budgets_of, file_of, order_after, order_with, without_spaces,
+  Aims, budgets_aimed_at, budgets_of, file_of, order_after, order_with, without_spaces,
   workable_order_after,
 }
 

@@ -1,6 +1,7 @@
 import ./controller { routes }
+import ./order { Move, Place }
 import ./processor
-import ./samples { Move, extreme_orders, order_after, order_with, orders_after }
+import ./samples { extreme_orders, order_after, order_with, orders_after }
 
 fn expect_same_as_processor(order: Order) {
   recording = processor.record(order, 600_000)
@@ -16,9 +17,9 @@ test "the built-in order's response times" {
 
 test "a slow lane can give a short delay and a long response time" {
   order = order_after([
-    Move { routine: :pedal_filter, lane: :slow, position: 0 },
-    Move { routine: :torque_demand, lane: :slow, position: 1 },
-    Move { routine: :throttle_drive, lane: :slow, position: 2 },
+    Move { routine: :pedal_filter, to: Place { lane: :slow, position: 0 } },
+    Move { routine: :torque_demand, to: Place { lane: :slow, position: 1 } },
+    Move { routine: :throttle_drive, to: Place { lane: :slow, position: 2 } },
   ])
   expect tracing.delay(order, routes[3]) == 1_860 and time(order, routes[3]) == 101_860
 }

@@ -1,8 +1,9 @@
 import extra/tui { Color }
 import ./file_state { FileState }
+import ./order { Move }
 import ./plan { Plan }
 import ./processor
-import ./samples { Aims, Move, budgets_aimed_at, budgets_of, orders_after }
+import ./samples { Aims, budgets_aimed_at, budgets_of, orders_after }
 import ./sitting { Sitting, down, left, listed_figures, panel, single_spaced }
 
 fn text_in(edit sitting: Sitting, color: Color) -> List<Text> {

@@ -1,9 +1,10 @@
 // The list of routes, with their times and changes, and the backward pair that's explained.
 import ./controller { Lane, Routine }
 import ./file_state { FileState }
+import ./order { Move }
 import ./plan { Plan }
 import ./response
-import ./samples { Move, extreme_orders, order_with, orders_after }
+import ./samples { extreme_orders, order_with, orders_after }
 import ./sitting { Sitting, down, left, listed_figures, panel, right, single_spaced }
 import ./tracing
 

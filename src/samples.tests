@@ -1,21 +1,15 @@
 // Orders and budgets for the other tests to try.
 import ./budgets { Budget, Budgets, no_budgets }
 import ./controller { Lane, Routine, route_count, routes }
-import ./order { Order, Place }
+import ./order { Move, Order, Place }
 import ./plan { Plan }
 import ./report
 import ./response
 import ./schedule
 
-pub type Position = Int where 0 <= it <= 12
-pub data Move { routine: Routine, lane: Lane, position: Position }
-
 pub fn order_after(moves: [Move]) -> Order {
   var order = Order.initial()
-  for move in moves {
-    order.move(move.routine, Place { lane: move.lane, position: move.position })
-  }
-
+  for move in moves { order.move(move.routine, move.to) }
   order
 }
 
@@ -37,7 +31,7 @@ fn order_sparing(lanes: [Lane], moves: [Move]) -> Order {
   var order = Order.initial()
   for move in moves {
     var moved = order
-    moved.move(move.routine, Place { lane: move.lane, position: move.position })
+    moved.move(move.routine, move.to)
     if not lanes.any(lane => schedule.is_overloaded(moved, lane)) { order = moved }
   }
 

@@ -1,5 +1,6 @@
+import ./order { Move }
 import ./processor
-import ./samples { Move, order_after, order_with, workable_order_after }
+import ./samples { order_after, order_with, workable_order_after }
 
 fn overloaded_lanes(order: Order) -> List<Lane> {
   Lane.all.filter(lane => is_overloaded(order, lane))

@@ -3,11 +3,9 @@ part search_rules
 
 import ./budgets { Budgets, is_within, keeps_met_budgets }
 import ./controller { Lane, Routine, route_count, routes }
-import ./order { Order, Place }
+import ./order { Move, Order, Place }
 import ./response
 import ./schedule
-
-pub data Move { routine: Routine, to: Place }
 
 pub data Better { order: Order, moves: List<Move> }
 

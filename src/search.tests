@@ -88,7 +88,7 @@ test "the extreme orders are searched as they are in a plain model" {
   expect_same_as_model(each(samples.extreme_orders()), each([1; 8], budgets_of([(7, 20_000)])))
 }
 
-test "any order is searched as it is in a plain model" (moves: List<samples.Move>, aims: Aims) {
+test "any order is searched as it is in a plain model" (moves: List<Move>, aims: Aims) {
   set_time_limit(120s)
   order = workable_order_after(moves)
   expect_same_as_model(order, budgets_aimed_at(order, aims))

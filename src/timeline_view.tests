@@ -1,8 +1,9 @@
 // The timeline and its playback. After some examples, every cell is compared with what the
 // processor model did in that column's time.
 import ./controller { Route, RouteIndex, routes }
+import ./order { Move }
 import ./processor { Execution, Recording, Trail }
-import ./samples { Move, extreme_orders, order_with, orders_after }
+import ./samples { extreme_orders, order_with, orders_after }
 import ./sitting { Sitting, down, panel }
 
 test "the timeline shows the lanes taking turns, and a backward pair's long wait" {

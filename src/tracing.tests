@@ -1,7 +1,7 @@
 import ./controller { Value, routes }
-import ./order { Place }
+import ./order { Move, Place }
 import ./processor
-import ./samples { Move, order_after, order_with, workable_order_after }
+import ./samples { order_after, order_with, workable_order_after }
 
 fn route_from(sensor: Value, output: Value) -> Route {
   routes.first_where(route => route.sensor == sensor and route.output() == output)
