@@ -3,6 +3,7 @@ import ./samples {
   Aims, budgets_aimed_at, budgets_of, file_of, order_after, order_with, without_spaces,
   workable_order_after,
 }
+import ./unknown_field { UnknownField }
 
 test "a lane is saved with its order, load, backward pairs and delays" {
   expected = `{"period_us":10000,`
