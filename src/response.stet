@@ -3,10 +3,17 @@
 // The readings that get through a route are evenly spaced, one for each turn of its slowest lane.
 // So it's enough to follow one of them, which is far quicker than tracing every write in the
 // pattern.
-import ./controller { Lane, Route, pattern_length }
+import ./controller { Lane, Route, Routine, pattern_length }
 import ./order { Order }
 import ./schedule { Timing }
 import ./tracing { Chain, end_in, sensor_read_at, start_in }
+
+// No routine comes twice on a route.
+const max_steps = Routine.all.size
+
+// Each routine on a route and the wait before it take under a pattern each, and a change waits at
+// most one more to be read. No route comes near this, but it shows that nothing overflows.
+const time_bound = (2 * max_steps + 1) * pattern_length
 
 // One of the readings that get through the routines so far, and when the last of those first writes
 // it. The others are whole turns of the slowest lane earlier or later.
@@ -28,7 +35,7 @@ fn Flow.through(self, next: Timing) -> Flow {
 pub fn time(order: Order, route: Route) -> Int? {
   claim (result is none) == (tracing.chain(order, route) is none)
   claim if tracing.chain(order, route) is some(timings) and result is some(longest) {
-    is_longest_wait(timings, longest) and 0 < longest < 25 * pattern_length
+    is_longest_wait(timings, longest) and 0 < longest < time_bound
   }
 
   claim never panics
@@ -53,7 +60,7 @@ spec fn is_longest_wait(timings: Chain, time: Int) -> Bool {
 
 fn longest_wait(timings: Chain) -> Int {
   claim is_longest_wait(timings, result)
-  claim 0 < result < 25 * pattern_length
+  claim 0 < result < time_bound
   claim never panics
 
   first = timings[0]
@@ -108,7 +115,7 @@ spec fn is_near_zero(flow: Flow, steps: Int) -> Bool {
 proof fn one_step(flow: Flow, timings: [Timing]) {
   spec last = timings[timings.size - 1]
 
-  require 1 < timings.size <= 12 and is_near_zero(flow, timings.size - 1)
+  require 1 < timings.size <= max_steps and is_near_zero(flow, timings.size - 1)
   require describes(flow, timings[..timings.size - 1])
 
   claim describes(flow.through(last), timings)
@@ -122,7 +129,7 @@ proof fn one_step(flow: Flow, timings: [Timing]) {
 }
 
 proof fn passes_on(flow: Flow, next: Timing, moment: Int) {
-  require is_near_zero(flow, 12)
+  require is_near_zero(flow, max_steps)
   claim reading_in(flow.through(next), moment)
     == reading_in(flow, start_in(next, last_turn_by(next, moment)))
 }
@@ -130,7 +137,7 @@ proof fn passes_on(flow: Flow, next: Timing, moment: Int) {
 proof fn is_answered_in_time(flow: Flow, timings: Chain, change: Int) {
   spec longest = flow.written_at + flow.slowest.period - flow.read_at
 
-  require describes(flow, timings) and is_near_zero(flow, 12)
+  require describes(flow, timings) and is_near_zero(flow, max_steps)
   require Int.min_value() <= change <= Int.max_value()
 
   claim is_answered(timings, change, longest)

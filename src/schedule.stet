@@ -8,6 +8,9 @@ import ./order { Order }
 // A share of the processor's time. With the lanes' periods, three places are always exact.
 pub type Percent = Decimal(3)
 
+// A Percent counts thousandths, so all of the processor's time is this many of its units.
+const units_in_whole = 100 * 1_000
+
 fn total_cost(routines: [Routine]) -> Size {
   require routines.size <= Routine.all.size
   claim result == cost_of(routines)
@@ -27,10 +30,11 @@ pub fn work(order: Order, lane: Lane) -> Size {
 }
 
 pub fn load(order: Order, lane: Lane) -> Percent {
-  claim result.units * lane.period == work(order, lane) * 100_000
+  // The load is the work over the period, times 100 for percent and 1,000 for three places.
+  claim result.units * lane.period == work(order, lane) * 100 * 1_000
   claim never panics
 
-  Percent.units(work(order, lane) * (100_000 / lane.period))
+  Percent.units(work(order, lane) * (units_in_whole / lane.period))
 }
 
 // The work that faster lanes bring in the first `elapsed` microseconds of one of this lane's turns.
@@ -102,7 +106,7 @@ pub fn is_overloaded(order: Order, lane: Lane) -> Bool {
 
   // The same from the engineer's side: a lane with work to do is marked just when it and the faster
   // lanes ask for all of the processor, or more.
-  claim result == (work(order, lane) > 0 and asked_per_pattern(order, lane) >= 100_000)
+  claim result == (work(order, lane) > 0 and asked_per_pattern(order, lane) >= pattern_length)
   claim never panics
   claim terminates
 
@@ -111,7 +115,7 @@ pub fn is_overloaded(order: Order, lane: Lane) -> Bool {
   prove if work(order, lane) == 0 { is_enough(order, lane, 0, 0) }
 
   // With any time to spare, the lane is done by the last microsecond of its turn.
-  prove if asked_per_pattern(order, lane) < 100_000 {
+  prove if asked_per_pattern(order, lane) < pattern_length {
     is_enough(order, lane, work(order, lane), lane.period - 1)
   } by {
     cases lane
@@ -122,9 +126,10 @@ pub fn is_overloaded(order: Order, lane: Lane) -> Bool {
 
 proof fn finishing_leaves_time_to_spare(order: Order, lane: Lane, time: Int) {
   require 0 <= time < lane.period and is_enough(order, lane, work(order, lane), time)
-  claim work(order, lane) == 0 or asked_per_pattern(order, lane) < 100_000
+  claim work(order, lane) == 0 or asked_per_pattern(order, lane) < pattern_length
 }
 
+// The work of this lane and the faster ones in a pattern, which has 100, 10 and 1 of their turns.
 spec fn asked_per_pattern(order: Order, lane: Lane) -> Int {
   match lane {
     :fast => 100 * work(order, :fast)

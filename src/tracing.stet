@@ -203,7 +203,7 @@ proof fn age_repeats(timings: Chain, turn: Int) {
 proof fn reading_repeats(timings: [Timing], turn: Int, patterns: Int) {
   require timings.size > 0
   claim sensor_read_at(timings, turn + patterns * turns_per_pattern(timings[timings.size - 1]))
-    == sensor_read_at(timings, turn) + patterns * 100_000
+    == sensor_read_at(timings, turn) + patterns * pattern_length
 
   if timings.size > 1 {
     writer = timings[timings.size - 2]
