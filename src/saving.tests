@@ -1,9 +1,10 @@
 // What a save writes, and what happens when one fails, in the whole program.
-import server/scenarios { HostProcess, main_host, read_file, write_file }
+import server/scenarios { HostProcess, becomes_true, main_host, read_file, write_file }
 import ./main
 import ./order { Order }
-import ./running { mend_the_pair, press, quit, screen, start, title }
+import ./running { mend_the_pair, press, press_and_wait, quit, screen, start, title }
 import ./samples { budgets_of, file_of, mended_order, without_spaces }
+import ./sitting { down }
 
 test "an order that's saved is there at the next start" with scenarios {
   scenarios.run(main.main, autostart: false, () => {
@@ -17,6 +18,26 @@ test "an order that's saved is there at the next start" with scenarios {
     second = start()
     press(second, "", "No backward pairs.")
     quit(second)
+  })
+}
+
+test "README.md's example runs as it's shown" with scenarios {
+  scenarios.run(main.main, autostart: false, () => {
+    program = start("example.json")
+    expect press_and_wait(program, "p").contains("Pedal filter is working out")
+    expect becomes_true(10s, () => screen(program).contains("10,445 µs old at the output"))
+    press(program, " " + down + " ", "1,365 µs old at the output")
+    press(program, "v8", "Response time")
+    press(program, "b30000\r", "1 budget missed")
+    expect press_and_wait(program, "f").contains("1 budget missed")
+    press(program, "f", "all budgets met")
+    press(program, "f", "Cleared 1 backward pair.")
+    press(program, "s", "example.json · saved")
+    quit(program)
+
+    saved = without_spaces(read_file("example.json") else panic("it was saved"))
+    expect saved.contains(`"output":"fan","budget_us":30000,"is_met":true`)
+    expect saved.count(`"backward_pairs":[]`) == 3
   })
 }
 
